@@ -1,0 +1,35 @@
+// Times of day, which are all whole quarter hours.
+
+pub const quarters_per_day = 96
+
+// Quarter hours since the midnight before the plan begins. A plan can begin at any time and last
+// for 24 hours, so it may run on into a second day.
+pub type Quarter = Int where 0 <= it <= 2 * quarters_per_day
+
+// A time as a clock shows it, which doesn't say what day it is.
+pub type TimeOfDay = Int where 0 <= it < quarters_per_day
+
+// A stretch of time that includes `start` and doesn't include `end`.
+pub data Span { start: Quarter, end: Quarter } where start < end
+
+pub fn Span.length(self) -> Size { @end - @start }
+
+pub fn Span.has(self, quarter: Int) -> Bool { @start <= quarter < @end }
+
+pub fn Span.text(self) -> Text { "{label(@start)}-{label(@end)}" }
+
+pub fn label(quarter: Quarter) -> Text {
+  "{(quarter / 4 % 24).zero_pad(2)}:{(quarter % 4 * 15).zero_pad(2)}"
+}
+
+// Reads a time such as 9:15, 09:15 or 24:00. Spreadsheets often add seconds, as in 09:15:00.
+pub fn parse(text: Str) -> TimeOfDay? {
+  (hours, rest) = text.cut(':')
+  (minutes, seconds) = (try rest).cut(':')
+  if hours.size > 2 or (seconds else "00") != "00" { return none }
+
+  hour = try hours.parse_digits(10)
+  quarter = try ["00", "15", "30", "45"].find(minutes)
+  if hour == 24 and quarter == 0 { return 0 }
+  TimeOfDay.of(hour * 4 + quarter)
+}

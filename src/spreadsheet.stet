@@ -1,0 +1,52 @@
+// Reads the CSV files that the team leader keeps in a spreadsheet.
+import csv
+import unicode
+import ./clock { TimeOfDay }
+
+// A mistake in a file. The message says which row it's in.
+pub data Mistake { message: Text }
+
+// `number` is the one that a spreadsheet shows beside the row.
+pub type Row { pub readonly number: Size, cells: Map<Text, Text> }
+
+// Returns the rows that aren't blank. The headings must include `columns`, in any order and in
+// either case.
+pub fn rows(text: Str, columns: [Str]) -> List<Row> {
+  var found = List<Row>()
+  {
+    var reader = open(text)
+    for column in columns {
+      if not reader.names.has(column) { fail Mistake { message: "there's no {column} column" } }
+    }
+
+    while reader.next() {
+      if reader.row.all(cell => cell.is_blank()) { continue }
+      var cells = Map<Text, Text>()
+      for index, name in reader.names { cells[name] = unicode.trim(reader.row[index]) }
+      found.push(Row { number: reader.row_number, cells })
+    }
+  } catch csv.ParseError(e) {
+    fail Mistake { message: "{e}" }
+  }
+
+  found
+}
+
+fn open(text: Str) -> csv.Reader {
+  var reader = csv.named_reader(text, csv.guess_separator(text))
+  reader.rename_columns(name => name.trim().lower_ascii())
+  reader
+}
+
+pub fn Row.cell(self, column: Str) -> Str {
+  @cells.get(column) else panic("the column was among those that `rows` required")
+}
+
+pub fn Row.mistake(self, message: Str) -> Mistake {
+  Mistake { message: "row {@number}: {message}" }
+}
+
+pub fn Row.time(self, column: Str) -> TimeOfDay {
+  clock.parse(@cell(column))
+    else fail @mistake("{column} must be a time on a quarter hour, such as 09:15")
+}
