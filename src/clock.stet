@@ -16,6 +16,10 @@ pub fn Span.length(self) -> Size { @end - @start }
 
 pub fn Span.has(self, quarter: Int) -> Bool { @start <= quarter < @end }
 
+pub fn Span.contains(self, inner: Span) -> Bool { @start <= inner.start and inner.end <= @end }
+
+pub fn Span.overlaps(self, other: Span) -> Bool { @start < other.end and other.start < @end }
+
 pub fn Span.text(self) -> Text { "{label(@start)}-{label(@end)}" }
 
 pub fn label(quarter: Quarter) -> Text {

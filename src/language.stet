@@ -19,3 +19,11 @@ pub fn PerLine.at<T: Plain>(self, line: Language) -> T {
 
 // How many agents each line needs in one quarter hour.
 pub type Need = PerLine<u32>
+
+// The lines that someone can answer.
+pub type Languages = PerLine<Bool>
+
+// Returns the lines that pass the test.
+pub fn those(passes: fn(Language) -> Bool) -> Languages {
+  Languages { arabic: passes(:arabic), english: passes(:english), french: passes(:french) }
+}
