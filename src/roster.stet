@@ -1,0 +1,107 @@
+// The roster file, which has a row for each shift and a row for each break.
+import unicode
+import ./agent { Agent, Break, Kind }
+import ./clock { Quarter, Span, TimeOfDay, quarters_per_day }
+import ./language { Language, Languages }
+import ./spreadsheet { Mistake, Row }
+
+const columns: [Str] = ["agent", "activity", "from", "to", "languages", "window_from", "window_to"]
+
+pub type Roster { pub readonly agents: List<Agent> }
+
+// `hours` is the day that's being planned, which settles the day that each time falls on.
+pub fn parse(text: Str, hours: Span) -> Roster {
+  rows = spreadsheet.rows(text, columns)
+  var agents = List<Agent>(), positions = Map<Text, Size>()
+
+  // The shifts are read first, so that the rows can be in any order.
+  for row in rows {
+    if not is_shift(row) { continue }
+    added = read_shift(row, hours)
+    key = unicode.name_key(added.name)
+    if positions.has(key) { fail row.mistake("{added.name} already has a shift") }
+    positions[key] = agents.size
+    agents.push(added)
+  }
+
+  for row in rows {
+    if is_shift(row) { continue }
+    pause = read_break(row, hours)
+    name = read_name(row)
+    owner = positions.get(unicode.name_key(name)) else fail row.mistake("{name} has no shift")
+    agents[owner].add_break(pause) catch reason {
+      fail row.mistake("{name}'s {pause.kind.name} is {reason.text()}")
+    }
+  }
+
+  if agents.is_empty() { fail Mistake { message: "there are no shifts" } }
+  Roster { agents }
+}
+
+fn is_shift(row: Row) -> Bool { row.cell("activity").equals_no_case_ascii("shift") }
+
+fn read_shift(row: Row, hours: Span) -> Agent {
+  if has_window(row) { fail row.mistake("only a break can have a window") }
+  Agent.new(read_name(row), read_languages(row), read_time(row, hours))
+}
+
+fn read_break(row: Row, hours: Span) -> Break {
+  kind = Kind.from_name(row.cell("activity").lower_ascii())
+    else fail row.mistake("activity must be shift, meal, prayer, coaching or rest")
+  window: Span? = if has_window(row) { read_window(row, hours) } else { none }
+  Break { kind, time: read_time(row, hours), window }
+}
+
+// Arabic names often come with invisible direction marks, which mustn't make one person into two.
+fn read_name(row: Row) -> Text {
+  var visible = ""
+  for char in row.cell("agent").chars {
+    if unicode.is_default_ignorable(char) { continue }
+    visible.push_char(if char.is_unsafe_to_print() { ' ' } else { char })
+  }
+
+  name = visible.words().list().join(" ")
+  if name.is_empty() { fail row.mistake("the agent has no name") }
+  name
+}
+
+fn read_languages(row: Row) -> Languages {
+  spelled = row.cell("languages").lower_ascii()
+  words = spelled.split_in(ascii_set(" ,;/+")).filter(word => not word.is_empty())
+  if words.is_empty() or words.any(word => Language.from_name(word) is none) {
+    fail row.mistake("languages must be one or more of Arabic, English and French")
+  }
+
+  language.those(line => words.has(line.name))
+}
+
+fn read_time(row: Row, hours: Span) -> Span {
+  start = first_at(row.time("from"), hours.start)
+  end = first_at(row.time("to"), start + 1)
+  if end > hours.end {
+    fail row.mistake(
+      "{row.cell("from")}-{row.cell("to")} isn't within the needs' hours, {hours.text()}"
+    )
+  }
+
+  Span { start, end }
+}
+
+fn has_window(row: Row) -> Bool {
+  not (row.cell("window_from").is_empty() and row.cell("window_to").is_empty())
+}
+
+// A window may open before the day does, or close after it. But one that leaves the day and comes
+// round into it again has most likely been written backward, and would protect nothing.
+fn read_window(row: Row, hours: Span) -> Span {
+  start = first_at(row.time("window_from"), hours.start)
+  end = first_at(row.time("window_to"), start + 1)
+  if end <= hours.start + quarters_per_day { return Span { start, end } }
+  if start < hours.end { fail row.mistake("window_to must be after window_from") }
+  Span { start: hours.start, end: end - quarters_per_day }
+}
+
+// Returns the first quarter, from `earliest` on, at which the clock shows that time.
+fn first_at(time: TimeOfDay, earliest: Size) -> Size {
+  earliest + (time - earliest).floor_mod(quarters_per_day)
+}

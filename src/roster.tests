@@ -1,0 +1,92 @@
+const heading = "agent,activity,from,to,languages,window_from,window_to\n"
+const shift = "Mona,shift,09:00,17:00,Arabic French,,\n"
+const day = Span { start: 32, end: 80 }  // 08:00-20:00
+
+fn mistake_in(rows: Str) -> Text {
+  _ = parse(heading + rows, day) catch e { return e.message }
+  "none"
+}
+
+fn window_of(row: Str) -> Text? {
+  parse(heading + shift + row, day).agents[0].breaks[0].window?.text()
+}
+
+test "a break finds its owner, whatever the order of the rows" {
+  agents = parse(heading + "MONA,Prayer,12:00,12:15,,11:45,12:45\n" + shift, day).agents
+  expect agents.size == 1 and agents[0].name == "Mona" and agents[0].shift.text() == "09:00-17:00"
+  expect agents[0].speaks == Languages { arabic: true, english: false, french: true }
+  expect agents[0].breaks == [
+    Break { kind: :prayer, time: Span { start: 48, end: 49 }, window: Span { start: 47, end: 51 } },
+  ]
+}
+
+test "a night shift runs past midnight" {
+  rows = "Omar,shift,22:00,06:00,english,,\nOmar,meal,23:45,00:15,,23:00,02:00\n"
+  omar = parse(heading + rows, Span { start: 80, end: 120 }).agents[0]
+  expect omar.shift == Span { start: 88, end: 120 }
+  expect omar.breaks[0].time == Span { start: 95, end: 97 }
+  expect omar.breaks[0].window == Span { start: 92, end: 104 }
+}
+
+test "one person can't be listed twice, and so cover two lines" {
+  expect mistake_in("{shift}{each("Mona", " Mona ", "\u{200f}Mona")},shift,09:00,10:00,English,,")
+    == "row 3: Mona already has a shift"
+}
+
+test "a window can reach outside the day, but can't be backward or half given" {
+  expect window_of("Mona,prayer,09:00,09:15,,07:00,09:30") == "08:00-09:30"
+  expect window_of("Mona,prayer,16:00,16:15,,15:30,21:00") == "15:30-21:00"
+  expect window_of("Mona,prayer,16:00,16:15,,,") is none
+  expect mistake_in("{shift}Mona,prayer,14:00,14:15,,13:00,{each("12:00", "13:00")}")
+    == "row 3: window_to must be after window_from"
+  expect mistake_in(shift + "Mona,prayer,14:00,14:15,,13:00,")
+    .starts_with("row 3: window_to must be a time")
+}
+
+test "a break that breaks a rule is refused" {
+  (row, message) = each(
+    ("Mona,meal,16:45,17:15,,,", "Mona's meal is outside the shift"),
+    (
+      "Mona,prayer,13:00,13:15,,12:00,13:00",
+      "Mona's prayer is outside its protected window, 12:00-13:00",
+    ),
+    ("Mona,meal,12:30,12:00,,,", "12:30-12:00 isn't within the needs' hours, 08:00-20:00"),
+    ("Mona,meal,12:00,12:00,,,", "12:00-12:00 isn't within the needs' hours, 08:00-20:00"),
+    ("Muna,meal,12:00,12:30,,,", "Muna has no shift"),
+    ("Mona,nap,12:00,12:30,,,", "activity must be shift, meal, prayer, coaching or rest"),
+  )
+  expect mistake_in(shift + row) == "row 3: {message}"
+}
+
+test "so is a shift" {
+  (row, message) = each(
+    ("Omar,shift,07:45,12:00,Arabic,,", "07:45-12:00 isn't within the needs' hours, 08:00-20:00"),
+    ("Omar,shift,12:00,20:15,Arabic,,", "12:00-20:15 isn't within the needs' hours, 08:00-20:00"),
+    ("Omar,shift,09:00,12:00,,,", "languages must be one or more of Arabic, English and French"),
+    (
+      "Omar,shift,09:00,12:00,Arabic German,,",
+      "languages must be one or more of Arabic, English and French",
+    ),
+    ("Omar,shift,09:00,12:00,Arabic,09:00,10:00", "only a break can have a window"),
+    (",shift,09:00,12:00,Arabic,,", "the agent has no name"),
+  )
+  expect mistake_in(row) == "row 2: {message}"
+}
+
+expect mistake_in(shift + "Mona,meal,12:00,12:30,,,\nMona,rest,12:15,12:30,,,")
+  == "row 4: Mona's rest is over the meal at 12:00-12:30"
+
+expect mistake_in("") == "there are no shifts"
+
+test "any times are either read as written or refused" (
+  opens: TimeOfDay,
+  last: TimeOfDay,
+  times: [TimeOfDay; 6],
+) {
+  cells = times.map(time => clock.label(time))
+  rows =
+    "A,shift,{cells[0]},{cells[1]},French,,\nA,meal,{cells[2]},{cells[3]},,{cells[4]},{cells[5]}"
+  roster = parse(heading + rows, Span { start: opens, end: opens + last + 1 }) catch _ { return }
+  expect roster.agents[0].shift.text() == "{cells[0]}-{cells[1]}"
+  expect roster.agents[0].breaks[0].time.text() == "{cells[2]}-{cells[3]}"
+}
