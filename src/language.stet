@@ -23,6 +23,8 @@ pub type Need = PerLine<u32>
 // The lines that someone can answer.
 pub type Languages = PerLine<Bool>
 
+pub const no_languages = Languages { arabic: false, english: false, french: false }
+
 // Returns the lines that pass the test.
 pub fn those(passes: fn(Language) -> Bool) -> Languages {
   Languages { arabic: passes(:arabic), english: passes(:english), french: passes(:french) }

@@ -1,0 +1,144 @@
+// The whole day: everyone's breaks, and who answers which line in each quarter hour.
+import ./agent { Agent, is_free }
+import ./clock { Quarter, Span }
+import ./cover { Coverage }
+import ./language { Language, Languages, Need }
+import ./needs { Needs }
+
+// Each agent's line in one quarter hour.
+type Assignment = List<Language?>
+
+pub type Plan {
+  pub readonly needs: Needs,
+  pub readonly agents: List<Agent>,
+  assignments: List<Assignment>,
+}
+  claim is_covered(@needs, @agents, @assignments) and @assignments.size == @needs.by_quarter.size
+
+// The quarter hours from the start of the day each have a best assignment.
+spec fn is_covered(needs: Needs, agents: [Agent], assignments: [Assignment]) -> Bool {
+  assignments.size <= needs.by_quarter.size and every at in 0..assignments.size {
+    is_best(agents, needs.hours.start + at, needs.by_quarter[at], assignments[at])
+  }
+}
+
+// Whoever is on a line is free then, and speaks its language.
+spec fn is_allowed(agents: [Agent], quarter: Int, lines: [Language?]) -> Bool {
+  lines.size == agents.size and every i in 0..agents.size {
+    if lines[i] is some(line) { is_free(agents[i], quarter) and agents[i].speaks.at(line) }
+  }
+}
+
+spec fn is_best(agents: [Agent], quarter: Int, need: Need, lines: [Language?]) -> Bool {
+  is_allowed(agents, quarter, lines) and every other: List<Language?> {
+    if is_allowed(agents, quarter, other) {
+      cover.total_unmet(need, lines) <= cover.total_unmet(need, other)
+    }
+  }
+}
+
+pub fn Plan.new(take needs: Needs, take agents: List<Agent>) -> Plan {
+  claim result.needs == needs and result.agents == agents
+
+  assignments = assign_day(needs, agents)
+  Plan { needs, agents, assignments }
+}
+
+// Each agent carries on with the line that they last answered, even after a break, until they're
+// wanted on another.
+fn assign_day(needs: Needs, agents: [Agent]) -> List<Assignment> {
+  claim is_covered(needs, agents, result) and result.size == needs.by_quarter.size
+
+  var assignments = List<Assignment>(), last_lines = List<Language?>.filled(agents.size, none)
+  for at, need in needs.by_quarter {
+    invariant assignments.size == at and is_covered(needs, agents, assignments)
+
+    lines = assign_quarter(agents, needs.hours.start + at, need, last_lines)
+    for index, line in lines { last_lines[index] = line else last_lines[index] }
+    assignments.push(lines)
+  }
+
+  assignments
+}
+
+fn assign_quarter(
+  agents: [Agent],
+  quarter: Quarter,
+  need: Need,
+  previous: [Language?],
+) -> Assignment {
+  claim is_best(agents, quarter, need, result)
+
+  cover.assign(speakers(agents, quarter), need, previous)
+}
+
+// Returns the lines that each agent can answer in that quarter hour.
+fn speakers(agents: [Agent], quarter: Quarter) -> List<Languages> {
+  claim result.size == agents.size
+  claim every i in 0..agents.size {
+    result[i] == if is_free(agents[i], quarter) { agents[i].speaks } else { language.no_languages }
+  }
+
+  agents.map(each => if each.is_available(quarter) { each.speaks } else { language.no_languages })
+}
+
+pub fn Plan.hours(self) -> Span { @needs.hours }
+
+pub fn Plan.lines_at(self, quarter: Quarter) -> [Language?] {
+  require @hours().has(quarter)
+
+  claim is_allowed(@agents, quarter, result)
+
+  @assignments[quarter - @hours().start]
+}
+
+pub fn Plan.coverage(self, quarter: Quarter) -> Coverage {
+  require @hours().has(quarter)
+
+  // No shortage is hidden: a line's is what it needs, less the agents on it.
+  claim every line: Language {
+    result.shortage(line) == cover.unmet(@needs.at(quarter), @lines_at(quarter), line)
+  }
+
+  // No assignment of the agents who are available leaves less in all.
+  claim every other: List<Language?> {
+    if is_allowed(@agents, quarter, other) {
+      result.total_shortage() <= cover.total_unmet(@needs.at(quarter), other)
+    }
+  }
+
+  Coverage.of(@needs.at(quarter), @lines_at(quarter))
+}
+
+// Returns the day's shortage, in which one agent missing for a quarter hour counts as 1.
+pub fn Plan.total_shortage(self) -> Int {
+  var total = 0
+  for quarter in @hours().start..@hours().end { total += @coverage(quarter).total_shortage() }
+  total
+}
+
+// `away` has the index of the agent's break.
+pub type Activity = off | away(Size) | calls(Language)
+
+pub fn Plan.activity(self, agent: Size, quarter: Quarter) -> Activity {
+  require agent < @agents.size, @hours().has(quarter)
+
+  claim every line: Language {
+    (result == :calls(line)) == (@lines_at(quarter)[agent] == line)
+  }
+
+  if @lines_at(quarter)[agent] is some(line) { return :calls(line) }
+  if @agents[agent].break_at(quarter) is some(index) { :away(index) } else { :off }
+}
+
+// Moves a break if the rules allow it, and reassigns everyone to cover what they can.
+pub fn Plan.move_break(edit self, agent: Size, index: Size, start: Quarter) {
+  require agent < @agents.size, index < @agents[agent].breaks.size
+
+  claim if fails { self == old self }
+  claim @needs == old @needs and @agents.size == old @agents.size
+  claim every other in 0..@agents.size { other == agent or @agents[other] == (old @agents)[other] }
+
+  @agents[agent].move_break(index, start)
+  @assignments = assign_day(@needs, @agents)
+}

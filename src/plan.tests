@@ -1,0 +1,44 @@
+import ./office { small_plan }
+
+fn Plan.lane(self, agent: Size) -> Text {
+  var letters = ""
+  for quarter in @hours().start..@hours().end {
+    letters.add(match @activity(agent, quarter) {
+      :off => " "
+      :away(index) => @agents[agent].breaks[index].kind.letter
+      :calls(line) => line.letter
+    })
+  }
+
+  letters
+}
+
+fn Plan.lanes(self) -> List<Text> { List.filled_by(@agents.size, agent => @lane(agent)) }
+
+test "a bilingual agent covers a colleague's meal" {
+  plan = small_plan()
+  expect plan.lanes() == ["FmmFFFFF", "AFFAAAAA", "AAAApAA ", "EEEEEEEE"]
+  expect plan.coverage(49).shortage(:arabic) == 1 and plan.total_shortage() == 2
+}
+
+test "moving the meal to a quiet time fills the shortage" {
+  var plan = small_plan()
+  plan.move_break(0, 0, 54)
+  expect plan.lanes() == ["FFFFFFmm", "AAAAAAFF", "AAAApAA ", "EEEEEEEE"]
+  expect plan.total_shortage() == 0
+}
+
+test "a move that's refused changes nothing" {
+  var plan = small_plan()
+  expect plan.move_break(2, 0, 54) fails :outside_window(_)
+  expect plan == small_plan()
+}
+
+test "an agent goes back to their line after a break" {
+  plan = office.plan_from(
+    "agent,activity,from,to,languages,window_from,window_to\n"
+      + "Mona,shift,12:00,12:45,Arabic French,,\nMona,rest,12:15,12:30,,,",
+    "time,arabic,english,french\n12:00,0,0,1\n12:15,0,0,0\n12:30,0,0,0",
+  )
+  expect plan.lanes() == ["FrF"]
+}
