@@ -22,6 +22,8 @@ pub fn Span.overlaps(self, other: Span) -> Bool { @start < other.end and other.s
 
 pub fn Span.text(self) -> Text { "{label(@start)}-{label(@end)}" }
 
+pub fn minutes(quarters: Int) -> Int { quarters * 15 }
+
 pub fn label(quarter: Quarter) -> Text {
   "{(quarter / 4 % 24).zero_pad(2)}:{(quarter % 4 * 15).zero_pad(2)}"
 }

@@ -1,4 +1,4 @@
-// lanes NEEDS
+// lanes ROSTER NEEDS
 //
 // Shows a contact center's day on the terminal.
 import cli
@@ -7,21 +7,24 @@ import screen_io { ScreenIo }
 import system
 import terminal
 import extra/term_ui as ui
-import ./needs { Needs }
+import ./app { App }
+import ./needs
+import ./plan { Plan }
+import ./roster
 import ./view
 
 // Plans the day's breaks, and checks that every language line stays covered.
-data Options { needs: cli.File }
+data Options { roster: cli.File, needs: cli.File }
 
-Options is cli.Cli { needs as "NEEDS" }
+Options is cli.Cli { roster as "ROSTER", needs as "NEEDS" }
 
 // How long the program has to finish after a signal such as SIGTERM.
 const time_to_stop = 5s
 
-fn run_on_screen(edit day: Needs) -> ui.Ending {
+fn run_on_screen(edit app: App) -> ui.Ending {
   (ending, received) = terminal.full_screen(time_to_stop, screen => with ScreenIo = screen.io() {
-    ui.run(edit day, (edit draft, edit provider) => with ui.View = edit provider {
-      view.show(draft)
+    ui.run(edit app, (edit draft, edit provider) => with ui.View = edit provider {
+      view.show(edit draft)
     })
   })
 
@@ -34,10 +37,17 @@ fn report(message: Str) -> u8 { io.report(1, "lanes: {system.unquoted_line(messa
 
 fn main() -> u8 {
   options = cli.read<Options>("lanes") catch e { return cli.report(e) }
-  path = options.needs.path()
-  text = io.read_text(path) catch e { return report(e.unquoted()) }
-  var day = needs.parse(text) catch e { return report("{path.display()}: {e.message}") }
-  ending = run_on_screen(edit day) catch e { return report("can't use the terminal: {e}") }
+  roster_path = options.roster.path()
+  needs_path = options.needs.path()
+  needs_text = io.read_text(needs_path) catch e { return report(e.unquoted()) }
+  roster_text = io.read_text(roster_path) catch e { return report(e.unquoted()) }
+  day = needs.parse(needs_text) catch e { return report("{needs_path.display()}: {e.message}") }
+  team = roster.parse(roster_text, day.hours) catch e {
+    return report("{roster_path.display()}: {e.message}")
+  }
+
+  var app = App.new(Plan.new(day, team.agents))
+  ending = run_on_screen(edit app) catch e { return report("can't use the terminal: {e}") }
 
   match ending {
     :quit => 0

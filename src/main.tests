@@ -3,11 +3,15 @@ import extra/tui
 import server/scenarios {
   CommandResult, HostProcess, becomes_true, run_command, start_command, write_file,
 }
-
-const needs_csv = "time,arabic,english,french\n12:00,1,1,0\n12:15,1,1,0\n12:30,1,0,0\n12:45,1,0,0\n"
+import ./office { needs_csv, roster_csv }
 
 fn in_office(story: fn()) {
-  scenarios.run(main, autostart: false, files: [("needs.csv", needs_csv)], story)
+  scenarios.run(
+    main,
+    autostart: false,
+    files: [("roster.csv", roster_csv), ("needs.csv", needs_csv)],
+    story,
+  )
 }
 
 fn screen(app: HostProcess) -> Text {
@@ -23,8 +27,8 @@ fn press(app: HostProcess, keys: Str, expected: Str) {
 }
 
 fn open_lanes() -> HostProcess {
-  app = start_command("needs.csv", has_terminal: true)
-  press(app, "", "12:00-13:00")
+  app = start_command("roster.csv needs.csv", has_terminal: true)
+  press(app, "", "12:00-14:00")
   app
 }
 
@@ -39,17 +43,17 @@ test "q quits, and Ctrl-C isn't a success" with scenarios {
 
 test "a mistake is reported with its file and row" with scenarios {
   in_office(() => {
-    write_file("needs.csv", needs_csv + "14:00,1,1,1\n")
-    expect run_command("needs.csv") == CommandResult {
+    write_file("needs.csv", needs_csv + "15:00,1,1,1\n")
+    expect run_command("roster.csv needs.csv") == CommandResult {
       exit_code: 1,
-      stderr: "lanes: needs.csv: row 6: the next quarter hour is 13:00\n",
+      stderr: "lanes: needs.csv: row 10: the next quarter hour is 14:00\n",
     }
   })
 }
 
 test "it says so if there's no terminal" with scenarios {
   in_office(() => {
-    result = run_command("needs.csv")
+    result = run_command("roster.csv needs.csv")
     expect result.exit_code == 1 and result.stderr.contains("can't use the terminal")
   })
 }

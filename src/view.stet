@@ -1,15 +1,91 @@
 // What the screen shows, and what each key does.
 import extra/term_ui as ui
+import extra/tui { Run, Style }
+import ./app { App }
+import ./chart
+import ./clock
 import ./language { Language }
-import ./needs { Needs }
 
-pub fn show(needs: Needs) {
-  ui.label("Break lanes  {needs.hours.text()}")
-  for line in Language.all {
-    ui.label(line.title.pad_end(9) + needs.by_quarter.map(need => "{need.at(line)}").join(" "))
+const bold = Style { bold: true }
+const lanes_per_page = 10
+
+// These are the title and everything below the chart.
+const rows_besides_chart = 5
+
+// This runs again after every key, so change the state only inside a handler.
+pub fn show(edit app: App) {
+  ui.with_size((_, rows) => {
+    title(app)
+    wanted = app.plan.agents.size + chart.rows_besides_lanes
+    height = min(wanted, max(rows - rows_besides_chart, chart.rows_besides_lanes + 1))
+    ui.canvas(height: :fixed(height), (edit frame) => chart.draw(edit frame, app))
+    ui.separator()
+    quarter_details(app)
+    ui.label(selection(app), style: bold)
+    ui.spacer()
+    ui.key_help()
+  })
+
+  cursor_keys(edit app)
+  if ui.is_pressed(:char('q'), help: "quit") { ui.quit() }
+}
+
+fn cursor_keys(edit app: App) {
+  if ui.is_pressed(:up) { app.move_cursor(-1, 0) }
+  if ui.is_pressed(:down) { app.move_cursor(1, 0) }
+  if ui.is_pressed(:left) { app.move_cursor(0, -1) }
+  if ui.is_pressed(:right) { app.move_cursor(0, 1) }
+  if ui.is_pressed(:page_up) { app.move_cursor(-lanes_per_page, 0) }
+  if ui.is_pressed(:page_down) { app.move_cursor(lanes_per_page, 0) }
+  if ui.is_pressed(:home) { app.move_cursor(0, -clock.quarters_per_day) }
+  if ui.is_pressed(:end) { app.move_cursor(0, clock.quarters_per_day) }
+  if ui.is_pressed(:tab, help: "break") { app.select_next_break() }
+  if ui.is_pressed(:tab, mods: :shift) { app.select_previous_break() }
+}
+
+fn title(app: App) {
+  shortage = app.plan.total_shortage()
+  verdict = if shortage == 0 {
+    Run { text: "Every line is covered", style: Style { color: :green, bold: true } }
+  } else {
+    Run { text: " Short by {clock.minutes(shortage)} agent-minutes ", style: chart.alarm }
   }
 
-  ui.spacer()
-  if ui.is_pressed(:char('q'), help: "quit") { ui.quit() }
-  ui.key_help()
+  ui.styled_text(
+    [Run { text: "Break lanes  {app.plan.hours().text()}  ", style: bold }, verdict],
+    wraps: false,
+  )
+}
+
+fn quarter_details(app: App) {
+  coverage = app.plan.coverage(app.quarter)
+  var runs: List<Run> = [Run { text: clock.label(app.quarter), style: bold }]
+  for line in Language.all {
+    runs.push(Run { text: "  " })
+    runs.push(Run {
+      text: "{line.title} has {coverage.staffed.at(line)}, needs {coverage.need.at(line)}",
+      style: if coverage.shortage(line) > 0 { chart.alarm } else { chart.line_style(line) },
+    })
+  }
+
+  ui.styled_text(runs, wraps: false)
+}
+
+fn selection(app: App) -> Text {
+  doing = match app.plan.activity(app.lane, app.quarter) {
+    :off => "off, the shift is {app.agent().shift.text()}"
+    :calls(line) => "{line.title} calls"
+    :away(index) => {
+      pause = app.agent().breaks[index]
+      protection = if pause.window is some(window) {
+        ", protected within {window.text()}"
+      } else {
+        ""
+      }
+
+      "{pause.kind.name} {pause.time.text()}{protection}"
+    }
+  }
+
+  "{app.agent().name}: {doing}"
 }

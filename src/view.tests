@@ -1,0 +1,80 @@
+// A Session runs the view with no terminal.
+import ./office { small_plan }
+
+const up = "\x1b[A"
+const down = "\x1b[B"
+const right = "\x1b[C"
+const left = "\x1b[D"
+const back_tab = "\x1b[Z"
+const page_down = "\x1b[6~"
+const end = "\x1b[F"
+
+fn type_keys(edit app: App, keys: Str, size: (Int, Int) = (80, 24)) -> Text {
+  var session = ui.Session.new(size)
+  session.send_keys(keys)
+  session.render((edit provider) => with ui.View = edit provider { show(edit app) }).text()
+}
+
+fn screen_after(keys: Str) -> Text {
+  var app = App.new(small_plan())
+  type_keys(edit app, keys)
+}
+
+// Thirty agents with no breaks, and a whole day that's short of 12 French speakers at its end.
+fn large_app() -> App {
+  var roster = "agent,activity,from,to,languages,window_from,window_to\n"
+  for number in 1..=30 { roster.add("Agent {number},shift,00:00,08:00,Arabic,,\n") }
+  var needs = "time,arabic,english,french\n"
+  for quarter in 0..96 {
+    needs.add("{clock.label(quarter)},0,0,{if quarter == 95 { 12 } else { 0 }}\n")
+  }
+
+  App.new(office.plan_from(roster, needs))
+}
+
+test "the screen has a lane for each agent, and each line's shortages" {
+  expect screen_after("").lines()[..13].map(line => line.trim_end()).join("\n")
+    == """
+      Break lanes  12:00-14:00   Short by 30 agent-minutes
+                  12:00           13:00
+      > Mona   EF F───mmmmmmmmF───────────────────
+        Karim A F A───F───────A───────────────────
+        Omar  A   A───────────────ppppA───────
+        Sara   E  E───────────────────────────────
+      ────────────▼───────────────────────────────
+        Arabic    ·   1   1   ·   ·   +   +   +
+        English   ·   ·   ·   ·   ·   ·   ·   ·
+        French    ·   ·   ·   ·   ·   ·   ·   ·
+      {"─".repeat(80)}
+      12:00  Arabic has 2, needs 2  English has 1, needs 1  French has 1, needs 1
+      """
+      + "\nMona: French calls"
+}
+
+test "the arrows move the cursor, which stops at the edges" {
+  expect screen_after(up + left + right).contains("Mona: meal 12:15-12:45")
+  expect screen_after(down + right).contains("12:15  Arabic has 1, needs 2")
+  expect screen_after(page_down + up + end).contains("Omar: off, the shift is 12:00-13:45")
+}
+
+test "Tab goes round the breaks, and a protected one shows its window" {
+  omar = screen_after(each("\t\t", back_tab, "\t" + right + back_tab))
+  expect omar.contains("Omar: prayer 13:00-13:15, protected within 12:45-13:30")
+  expect omar.contains("A───────────════ppppA═══────")
+  expect screen_after("\t\t\t").contains("Mona: meal")
+}
+
+test "a large team and a long day scroll to the cursor" {
+  var app = large_app()
+  first = type_keys(edit app, "\t")
+  expect first.contains("> Agent 1 ") and first.contains("▶") and not first.contains("Agent 30")
+  last = type_keys(edit app, page_down.repeat(3) + end)
+  expect last.contains("> Agent 30") and last.contains("-30 of 30") and last.contains("◀")
+  expect last.contains("··!") and last.contains("French has 0, needs 12")
+}
+
+test "it can be drawn on a screen of any size" {
+  var app = App.new(small_plan())
+  _ = type_keys(edit app, "\t" + end, (each(0, 1, 12, 13, 19, 200), each(0, 1, 6, 11, 60)))
+  expect app.quarter == 55
+}
