@@ -4,7 +4,22 @@ import ./clock { Quarter }
 import ./plan { Plan }
 
 // The cursor is on one quarter hour of one agent's lane.
-pub type App { pub readonly plan: Plan, pub readonly lane: Size, pub readonly quarter: Quarter }
+pub type App {
+  pub readonly plan: Plan,
+  pub readonly lane: Size,
+  pub readonly quarter: Quarter,
+  // What the last key did, or why it did nothing.
+  pub notice: Text = "",
+  // The moves that would take back those made so far, with the latest last.
+  undo_moves: List<Move> = [],
+}
+
+data Move { lane: Size, index: Size, start: Quarter }
+
+pub table Direction | step: Int {
+  earlier           | -1
+  later             | 1
+}
 
 pub fn App.new(take plan: Plan) -> App {
   require not plan.agents.is_empty()
@@ -47,4 +62,47 @@ pub fn App.select_previous_break(edit self) {
   here = (@lane, @selected()?.time.start else @quarter)
   previous = positions.last_where(position => position < here) else positions.last()
   (@lane, @quarter) = previous else return
+}
+
+const nothing_selected = "There's no break under the cursor. Tab selects one."
+
+// Moves the selected break to the nearest time that's allowed, which may be beyond another break.
+pub fn App.nudge(edit self, direction: Direction) {
+  index = @agent().break_at(@quarter) else return @notice.add(nothing_selected)
+  pause = @agent().breaks[index]
+  for distance in 1..@agent().shift.length() {
+    start = pause.time.start + distance * direction.step
+    if @agent().move_refusal(index, start) is none { return @move_selected(index, start) }
+  }
+
+  reason =
+    @agent().move_refusal(index, pause.time.start + direction.step) else panic("no time is allowed")
+  @notice = "Any {direction.name}, the {pause.kind.name} would be {reason.text()}."
+}
+
+fn App.move_selected(edit self, index: Size, start: Quarter) {
+  @undo_moves.push(Move { lane: @lane, index, start: @agent().breaks[index].time.start })
+  @apply(Move { lane: @lane, index, start })
+}
+
+pub fn App.undo(edit self) {
+  move = @undo_moves.pop() else return @notice.add("There's nothing to undo.")
+  @apply(move)
+}
+
+// The cursor follows the break.
+fn App.apply(edit self, move: Move) {
+  before = @plan.total_shortage()
+  @plan.move_break(move.lane, move.index, move.start) catch _ { panic("the time was allowed") }
+  (@lane, @quarter) = (move.lane, move.start)
+
+  kind = @agent().breaks[move.index].kind
+  change = effect(@plan.total_shortage() - before)
+  @notice = "Moved {@agent().name}'s {kind.name} to {clock.label(move.start)}: {change}."
+}
+
+// Describes a change in the day's shortage.
+pub fn effect(change: Int) -> Text {
+  if change == 0 { return "no change" }
+  "{if change < 0 { "fills" } else { "opens" }} {clock.minutes(change.abs())} min"
 }

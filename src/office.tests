@@ -1,5 +1,5 @@
 // A small office for the tests. Mona's meal leaves it an agent short, though she could take it at
-// 13:30, when Arabic is quiet enough for Karim to cover for her.
+// 13:15, when Arabic is quiet enough for Karim to cover for her.
 import ./needs
 import ./plan { Plan }
 import ./roster

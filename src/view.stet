@@ -10,7 +10,7 @@ const bold = Style { bold: true }
 const lanes_per_page = 10
 
 // These are the title and everything below the chart.
-const rows_besides_chart = 5
+const rows_besides_chart = 6
 
 // This runs again after every key, so change the state only inside a handler.
 pub fn show(edit app: App) {
@@ -23,10 +23,18 @@ pub fn show(edit app: App) {
     quarter_details(app)
     ui.label(selection(app), style: bold)
     ui.spacer()
+    ui.label(app.notice, style: Style { color: :yellow })
     ui.key_help()
   })
 
+  // A notice lasts until the next key.
+  ui.intercept_keys(_ => {
+    app.notice.clear()
+    false
+  })
+
   cursor_keys(edit app)
+  moving_keys(edit app)
   if ui.is_pressed(:char('q'), help: "quit") { ui.quit() }
 }
 
@@ -41,6 +49,13 @@ fn cursor_keys(edit app: App) {
   if ui.is_pressed(:end) { app.move_cursor(0, clock.quarters_per_day) }
   if ui.is_pressed(:tab, help: "break") { app.select_next_break() }
   if ui.is_pressed(:tab, mods: :shift) { app.select_previous_break() }
+}
+
+// The comma and the period share their keys with < and >, and save holding Shift.
+fn moving_keys(edit app: App) {
+  if ui.is_pressed(:char('<'), help: "earlier") or ui.is_pressed(:char(',')) { app.nudge(:earlier) }
+  if ui.is_pressed(:char('>'), help: "later") or ui.is_pressed(:char('.')) { app.nudge(:later) }
+  if ui.is_pressed(:char('u'), help: "undo") { app.undo() }
 }
 
 fn title(app: App) {

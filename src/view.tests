@@ -78,3 +78,39 @@ test "it can be drawn on a screen of any size" {
   _ = type_keys(edit app, "\t" + end, (each(0, 1, 12, 13, 19, 200), each(0, 1, 6, 11, 60)))
   expect app.quarter == 55
 }
+
+test "moving a break reassigns the agents at once" {
+  screen = screen_after("\t" + each(">>>>>", ",......"))
+  expect screen.contains("Every line is covered") and screen.contains("Mona: meal 13:30-14:00")
+  expect screen.contains("Karim A F A───────────────────────F───────")
+}
+
+test "a move says what it did to the shortage, until the next key" {
+  expect screen_after("\t>").contains("Moved Mona's meal to 12:30: no change.")
+  expect screen_after("\t>>>>").contains("Moved Mona's meal to 13:15: fills 15 min.")
+  expect screen_after("\t>>>><").contains("Moved Mona's meal to 13:00: opens 15 min.")
+  expect not screen_after("\t>" + left).contains("Moved")
+}
+
+test "a break that can go no further stays whole, and says why" {
+  early = screen_after("\t<<")
+  expect early.contains("Any earlier, the meal would be outside the shift.")
+  expect early.contains("Mona: meal 12:00-12:30")
+  late = screen_after("\t\t>>")
+  expect late.contains("Any later, the prayer would be outside its protected window, 12:45-13:30.")
+  expect late.contains("Omar: prayer 13:15-13:30")
+  expect screen_after(">").contains("There's no break under the cursor.")
+}
+
+test "a break hops over another" {
+  roster = office.roster_csv + "Mona,coaching,12:45,13:15,,,,\n"
+  var app = App.new(office.plan_from(roster, office.needs_csv))
+  expect type_keys(edit app, "\t>").contains("Mona: meal 13:15-13:45")
+}
+
+test "undo takes back each move in turn" {
+  var app = App.new(small_plan())
+  expect type_keys(edit app, "\t>>\t<uu").contains("Mona: meal 12:30-13:00")
+  expect type_keys(edit app, "uu").contains("There's nothing to undo.")
+  expect app.plan == small_plan()
+}
