@@ -1,6 +1,7 @@
 // The state of the interface, and what the team leader can do to it. There are no ports here.
 import ./agent { Agent, Break }
 import ./clock { Quarter }
+import ./offers { Offer }
 import ./plan { Plan }
 
 // The cursor is on one quarter hour of one agent's lane.
@@ -78,6 +79,19 @@ pub fn App.nudge(edit self, direction: Direction) {
   reason =
     @agent().move_refusal(index, pause.time.start + direction.step) else panic("no time is allowed")
   @notice = "Any {direction.name}, the {pause.kind.name} would be {reason.text()}."
+}
+
+// Returns the other times for the selected break, best first.
+pub fn App.offers(self) -> List<Offer> {
+  index = @agent().break_at(@quarter) else return []
+  offers.for_break(@plan, @lane, index)
+}
+
+pub fn App.take_offer(edit self, position: Size) {
+  index = @agent().break_at(@quarter) else return @notice.add(nothing_selected)
+  offered = @offers()
+  offer = offered.get(position) else return @notice.add("There's no offer {position + 1}.")
+  @move_selected(index, offer.start)
 }
 
 fn App.move_selected(edit self, index: Size, start: Quarter) {

@@ -117,6 +117,22 @@ pub fn Plan.total_shortage(self) -> Int {
   total
 }
 
+// Returns how much more is unmet in that quarter hour without the agent than with them, whether or
+// not they have a break then.
+pub fn Plan.cost_of_absence(self, agent: Size, quarter: Quarter) -> Int {
+  require agent < @agents.size, @hours().has(quarter)
+
+  @shortage_if(agent, language.no_languages, quarter)
+    - @shortage_if(agent, @agents[agent].speaks, quarter)
+}
+
+fn Plan.shortage_if(self, agent: Size, answers: Languages, quarter: Quarter) -> Int {
+  var speaks = speakers(@agents, quarter)
+  speaks[agent] = answers
+  need = @needs.at(quarter)
+  Coverage.of(need, cover.assign(speaks, need, @lines_at(quarter))).total_shortage()
+}
+
 // `away` has the index of the agent's break.
 pub type Activity = off | away(Size) | calls(Language)
 

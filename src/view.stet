@@ -1,7 +1,7 @@
 // What the screen shows, and what each key does.
 import extra/term_ui as ui
 import extra/tui { Run, Style }
-import ./app { App }
+import ./app { App, effect }
 import ./chart
 import ./clock
 import ./language { Language }
@@ -9,8 +9,13 @@ import ./language { Language }
 const bold = Style { bold: true }
 const lanes_per_page = 10
 
+// Each offer that's shown has one of these keys.
+const offer_keys: [Char] = ['1', '2', '3', '4', '5', '6']
+const offers_per_row = 3
+const offer_width = 26
+
 // These are the title and everything below the chart.
-const rows_besides_chart = 6
+const rows_besides_chart = 8
 
 // This runs again after every key, so change the state only inside a handler.
 pub fn show(edit app: App) {
@@ -22,6 +27,7 @@ pub fn show(edit app: App) {
     ui.separator()
     quarter_details(app)
     ui.label(selection(app), style: bold)
+    if app.selected() is not none { offer_rows(app) }
     ui.spacer()
     ui.label(app.notice, style: Style { color: :yellow })
     ui.key_help()
@@ -55,6 +61,10 @@ fn cursor_keys(edit app: App) {
 fn moving_keys(edit app: App) {
   if ui.is_pressed(:char('<'), help: "earlier") or ui.is_pressed(:char(',')) { app.nudge(:earlier) }
   if ui.is_pressed(:char('>'), help: "later") or ui.is_pressed(:char('.')) { app.nudge(:later) }
+  for position, key in offer_keys {
+    if ui.is_pressed(:char(key)) { app.take_offer(position) }
+  }
+
   if ui.is_pressed(:char('u'), help: "undo") { app.undo() }
 }
 
@@ -103,4 +113,33 @@ fn selection(app: App) -> Text {
   }
 
   "{app.agent().name}: {doing}"
+}
+
+fn offer_rows(app: App) {
+  offers = app.offers()
+  if offers.is_empty() { return ui.label("There's no other time for it.") }
+
+  var runs = List<Run>()
+  for position, offer in offers.first_items(offer_keys.size) {
+    if position > 0 and position % offers_per_row == 0 {
+      ui.styled_text(replace(edit runs, []), wraps: false)
+    }
+
+    color: tui.Color = if offer.change < 0 {
+      :green
+    } else if offer.change > 0 {
+      :red
+    } else {
+      :usual
+    }
+
+    key = "[{offer_keys[position]}] "
+    runs.push(Run { text: key, style: bold })
+    runs.push(Run {
+      text: "{clock.label(offer.start)} {effect(offer.change)}".pad_end(offer_width - key.size),
+      style: Style { color },
+    })
+  }
+
+  ui.styled_text(runs, wraps: false)
 }

@@ -114,3 +114,22 @@ test "undo takes back each move in turn" {
   expect type_keys(edit app, "uu").contains("There's nothing to undo.")
   expect app.plan == small_plan()
 }
+
+test "a selected break is offered other times, and a digit takes one" {
+  offered = screen_after("\t")
+  expect offered.contains(
+    "[1] 13:15 fills 30 min    [2] 13:30 fills 30 min    [3] 13:00 fills 15 min"
+  )
+  expect offered.contains("[4] 12:00 no change       [5] 12:30 no change       [6] 12:45 no change")
+  expect screen_after("\t2").contains("Moved Mona's meal to 13:30: fills 30 min.")
+  expect screen_after("\t2u").contains("Mona: meal 12:15-12:45")
+}
+
+test "a digit with no offer moves nothing" {
+  expect screen_after("1").contains("There's no break under the cursor.")
+  expect screen_after("\t\t3").contains("There's no offer 3.")
+  var app = App.new(
+    office.plan_from(office.roster_csv.replace("12:45,13:30", "13:00,13:15"), office.needs_csv)
+  )
+  expect type_keys(edit app, "\t\t").contains("There's no other time for it.")
+}
