@@ -1,5 +1,6 @@
 // The state of the interface, and what the team leader can do to it. There are no ports here.
 import ./agent { Agent, Break }
+import ./bottleneck
 import ./clock { Quarter }
 import ./offers { Offer }
 import ./plan { Plan }
@@ -63,6 +64,22 @@ pub fn App.select_previous_break(edit self) {
   here = (@lane, @selected()?.time.start else @quarter)
   previous = positions.last_where(position => position < here) else positions.last()
   (@lane, @quarter) = previous else return
+}
+
+// Goes to the next quarter hour that's short, and to a break there that's worth moving, if any is.
+pub fn App.select_next_shortage(edit self) {
+  hours = @plan.hours()
+  for ahead in 1..=hours.length() {
+    quarter = hours.start + (@quarter - hours.start + ahead) % hours.length()
+    cause = bottleneck.find(@plan, quarter) else continue
+    @quarter = quarter
+    @lane = @plan.agents.find_where(
+      each => each.break_at(quarter) is not none and cause.is_eased_by(each)
+    ) else return @notice.add("Nobody who could help is on a break then.")
+    return
+  }
+
+  @notice = "There are no shortages."
 }
 
 const nothing_selected = "There's no break under the cursor. Tab selects one."

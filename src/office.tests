@@ -1,6 +1,9 @@
 // A small office for the tests. Mona's meal leaves it an agent short, though she could take it at
 // 13:15, when Arabic is quiet enough for Karim to cover for her.
-import ./needs
+import ./agent { Agent, Break }
+import ./clock { Span }
+import ./language { Languages, Need }
+import ./needs { Needs }
 import ./plan { Plan }
 import ./roster
 
@@ -34,3 +37,35 @@ pub fn plan_from(roster_text: Str, needs_text: Str) -> Plan {
 }
 
 pub fn small_plan() -> Plan { plan_from(roster_csv, needs_csv) }
+
+const quarters = 8
+
+pub type Start = Int where 0 <= it < quarters
+pub type Length = Int where 1 <= it <= 3
+pub type Few = u32 where it <= 2
+pub data Pause { start: Start, length: Length, is_protected: Bool }
+pub data Member { speaks: Languages, arrives: Few, pauses: [Pause; 3] }
+
+// The breaks that don't fit are left out.
+fn agent_from(member: Member) -> Agent {
+  var made = Agent.new("", member.speaks, Span { start: Int(member.arrives), end: quarters })
+  for pause in member.pauses {
+    time = Span { start: pause.start, end: pause.start + pause.length }
+    window = Span { start: max(time.start - 2, 0), end: time.end + 1 }
+    made.add_break(Break {
+      kind: :meal,
+      time,
+      window: if pause.is_protected { window } else { none },
+    }) catch _ {}
+  }
+
+  made
+}
+
+// A generated day, which is small so that the breaks and the needs often clash.
+pub data SmallDay { members: [Member; 4], wanted: [(Few, Few, Few); 8] }
+
+pub fn SmallDay.plan(self) -> Plan {
+  by_quarter = @wanted.map(((arabic, english, french)) => Need { arabic, english, french })
+  Plan.new(Needs { hours: Span { start: 0, end: quarters }, by_quarter }, @members.map(agent_from))
+}

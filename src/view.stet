@@ -2,6 +2,7 @@
 import extra/term_ui as ui
 import extra/tui { Run, Style }
 import ./app { App, effect }
+import ./bottleneck
 import ./chart
 import ./clock
 import ./language { Language }
@@ -15,7 +16,7 @@ const offers_per_row = 3
 const offer_width = 26
 
 // These are the title and everything below the chart.
-const rows_besides_chart = 8
+const rows_besides_chart = 9
 
 // This runs again after every key, so change the state only inside a handler.
 pub fn show(edit app: App) {
@@ -26,6 +27,7 @@ pub fn show(edit app: App) {
     ui.canvas(height: :fixed(height), (edit frame) => chart.draw(edit frame, app))
     ui.separator()
     quarter_details(app)
+    ui.label(bottleneck.find(app.plan, app.quarter)?.text() else "Every line is covered then.")
     ui.label(selection(app), style: bold)
     if app.selected() is not none { offer_rows(app) }
     ui.spacer()
@@ -55,6 +57,7 @@ fn cursor_keys(edit app: App) {
   if ui.is_pressed(:end) { app.move_cursor(0, clock.quarters_per_day) }
   if ui.is_pressed(:tab, help: "break") { app.select_next_break() }
   if ui.is_pressed(:tab, mods: :shift) { app.select_previous_break() }
+  if ui.is_pressed(:char('n'), help: "shortage") { app.select_next_shortage() }
 }
 
 // The comma and the period share their keys with < and >, and save holding Shift.

@@ -33,7 +33,7 @@ fn large_app() -> App {
 }
 
 test "the screen has a lane for each agent, and each line's shortages" {
-  expect screen_after("").lines()[..13].map(line => line.trim_end()).join("\n")
+  expect screen_after("").lines()[..14].map(line => line.trim_end()).join("\n")
     == """
       Break lanes  12:00-14:00   Short by 30 agent-minutes
                   12:00           13:00
@@ -48,7 +48,7 @@ test "the screen has a lane for each agent, and each line's shortages" {
       {"─".repeat(80)}
       12:00  Arabic has 2, needs 2  English has 1, needs 1  French has 1, needs 1
       """
-      + "\nMona: French calls"
+      + "\nEvery line is covered then.\nMona: French calls"
 }
 
 test "the arrows move the cursor, which stops at the edges" {
@@ -132,4 +132,18 @@ test "a digit with no offer moves nothing" {
     office.plan_from(office.roster_csv.replace("12:45,13:30", "13:00,13:15"), office.needs_csv)
   )
   expect type_keys(edit app, "\t\t").contains("There's no other time for it.")
+}
+
+test "n goes round the shortages, to a break that causes each" {
+  screen = screen_after(down + each("n", "nnn"))
+  expect screen.contains("12:15  Arabic has 1, needs 2") and screen.contains("Mona: meal")
+  expect screen.contains("Arabic and French need 3, and only 2 available agents speak either.")
+  expect screen_after("n1n").contains("There are no shortages.")
+}
+
+test "n says so if moving breaks can't help" {
+  var app = large_app()
+  screen = type_keys(edit app, "n")
+  expect screen.contains("French needs 12, and nobody available speaks it.")
+  expect screen.contains("Nobody who could help is on a break then.")
 }
