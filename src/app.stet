@@ -12,9 +12,15 @@ pub type App {
   pub readonly quarter: Quarter,
   // What the last key did, or why it did nothing.
   pub notice: Text = "",
+  // Why the roster file doesn't have the latest moves. It's empty if it does.
+  pub save_problem: Text = "",
+  // Work on the files that the last key called for, which is left to the caller.
+  pub request: Request? = none,
   // The moves that would take back those made so far, with the latest last.
   undo_moves: List<Move> = [],
 }
+
+pub type Request = save
 
 data Move { lane: Size, index: Size, start: Quarter }
 
@@ -126,6 +132,7 @@ fn App.apply(edit self, move: Move) {
   before = @plan.total_shortage()
   @plan.move_break(move.lane, move.index, move.start) catch _ { panic("the time was allowed") }
   (@lane, @quarter) = (move.lane, move.start)
+  @request = :save
 
   kind = @agent().breaks[move.index].kind
   change = effect(@plan.total_shortage() - before)

@@ -1,6 +1,6 @@
 // lanes ROSTER NEEDS
 //
-// Shows a contact center's day on the terminal.
+// Shows a contact center's day on the terminal. Each break that's moved is saved in ROSTER at once.
 import cli
 import io
 import screen_io { ScreenIo }
@@ -8,9 +8,7 @@ import system
 import terminal
 import extra/term_ui as ui
 import ./app { App }
-import ./needs
-import ./plan { Plan }
-import ./roster
+import ./desk { Desk, Paths, Trouble }
 import ./view
 
 // Plans the day's breaks, and checks that every language line stays covered.
@@ -20,37 +18,55 @@ Options is cli.Cli { roster as "ROSTER", needs as "NEEDS" }
 
 // How long the program has to finish after a signal such as SIGTERM.
 const time_to_stop = 5s
+const retry_interval = 5s
 
-fn run_on_screen(edit app: App) -> ui.Ending {
+type State { app: App, desk: Desk }
+
+fn State.save(edit self) {
+  @app.save_problem.clear()
+  @desk.save(@app.plan.agents) catch e { @app.save_problem = e.message }
+}
+
+// Does the work on the files that the last key called for, and retries a save that failed.
+fn State.serve(edit self) {
+  if not @app.save_problem.is_empty() and ui.every("retry", retry_interval) { @save() }
+  match @app.request.take() else return {
+    :save => @save()
+  }
+}
+
+fn run_on_screen(edit state: State) -> ui.Ending {
   (ending, received) = terminal.full_screen(time_to_stop, screen => with ScreenIo = screen.io() {
-    ui.run(edit app, (edit draft, edit provider) => with ui.View = edit provider {
-      view.show(edit draft)
+    ui.run(edit state, (edit draft, edit provider) => with ui.View = edit provider {
+      view.show(edit draft.app)
+      draft.serve()
     })
-  })
+  }) catch e {
+    fail Trouble { message: "can't use the terminal: {e}" }
+  }
 
   // If a signal stopped the program, it exits by that signal once main has returned.
   if received is some(signal) { Signals.exit_with_signal(signal) }
   ending
 }
 
-fn report(message: Str) -> u8 { io.report(1, "lanes: {system.unquoted_line(message)}") }
+fn run(options: Options) -> u8 {
+  (files, day) = desk.open(Paths { roster: options.roster.path(), needs: options.needs.path() })
+  var state = State { app: App.new(day), desk: files }
+  ending = run_on_screen(edit state)
 
-fn main() -> u8 {
-  options = cli.read<Options>("lanes") catch e { return cli.report(e) }
-  roster_path = options.roster.path()
-  needs_path = options.needs.path()
-  needs_text = io.read_text(needs_path) catch e { return report(e.unquoted()) }
-  roster_text = io.read_text(roster_path) catch e { return report(e.unquoted()) }
-  day = needs.parse(needs_text) catch e { return report("{needs_path.display()}: {e.message}") }
-  team = roster.parse(roster_text, day.hours) catch e {
-    return report("{roster_path.display()}: {e.message}")
+  state.desk.save(state.app.plan.agents) catch e {
+    Console.print(state.desk.roster_text(state.app.plan.agents))
+    fail Trouble { message: "the roster is printed above, since it wasn't saved: {e.message}" }
   }
-
-  var app = App.new(Plan.new(day, team.agents))
-  ending = run_on_screen(edit app) catch e { return report("can't use the terminal: {e}") }
 
   match ending {
     :quit => 0
     :interrupted => 130  // as a shell reports Ctrl-C
   }
+}
+
+fn main() -> u8 {
+  options = cli.read<Options>("lanes") catch e { return cli.report(e) }
+  run(options) catch e { io.report(1, "lanes: {system.unquoted_line(e.message)}") }
 }

@@ -1,7 +1,8 @@
 // These tests run the real main on a simulated machine.
 import extra/tui
 import server/scenarios {
-  CommandResult, HostProcess, becomes_true, run_command, start_command, write_file,
+  CommandResult, HostProcess, becomes_true, main_host, read_file, run_command, start_command, wait,
+  write_file,
 }
 import ./office { needs_csv, roster_csv }
 
@@ -55,5 +56,65 @@ test "it says so if there's no terminal" with scenarios {
   in_office(() => {
     result = run_command("roster.csv needs.csv")
     expect result.exit_code == 1 and result.stderr.contains("can't use the terminal")
+  })
+}
+
+fn roster_with_meal(times: Str) -> Text { roster_csv.replace("meal,12:15,12:45", "meal,{times}") }
+
+test "each move is saved at once, and so is an undo" with scenarios {
+  in_office(() => {
+    app = open_lanes()
+    press(app, "\t1", "Every line is covered")
+    expect read_file("roster.csv") == roster_with_meal("13:15,13:45")
+    press(app, "u", "Short by 30")
+    expect read_file("roster.csv") == roster_csv
+
+    press(app, "2", "Mona: meal 13:30-14:00")
+    app.signal(:kill)
+    press(open_lanes(), "\t", "Mona: meal 13:30-14:00")
+  })
+}
+
+test "a change made elsewhere isn't overwritten, and the moves are printed instead" with scenarios {
+  in_office(() => {
+    app = open_lanes()
+    theirs = roster_csv + "Sara,rest,13:00,13:15,,,,\n"
+    write_file("roster.csv", theirs)
+    press(app, "\t1", "Not saved: something else has changed roster.csv.")
+    app.type_text("q")
+    expect app.wait_for_exit(1s) == 1 and read_file("roster.csv") == theirs
+    expect app.terminal_output().contains("Mona,meal,13:15,13:45")
+  })
+}
+
+test "of two leaders who move a break at once, one is saved and the other is told" with scenarios {
+  in_office(() => {
+    (first, second) = (open_lanes(), open_lanes())
+    simulate(only: [], () => {
+      first.type_text("\t1")
+      second.type_text("\t2")
+      expect becomes_true(
+        3s,
+        () => screen(first).contains("Moved") and screen(second).contains("Moved"),
+      )
+    })
+
+    wait(1s)
+    expect screen(first).contains("Not saved") != screen(second).contains("Not saved")
+    kept = if screen(second).contains("Not saved") { "13:15,13:45" } else { "13:30,14:00" }
+    expect read_file("roster.csv") == roster_with_meal(kept)
+  })
+}
+
+test "a save that finds the disk full is tried again" with scenarios {
+  in_office(() => {
+    app = open_lanes()
+    main_host().edit_disk(disk => disk.free_bytes = 0)
+    press(app, "\t1", "Not saved")
+    expect read_file("roster.csv") == roster_csv
+
+    main_host().edit_disk(disk => disk.free_bytes = 1_000_000)
+    expect becomes_true(6s, () => not screen(app).contains("Not saved"))
+    expect read_file("roster.csv") == roster_with_meal("13:15,13:45")
   })
 }

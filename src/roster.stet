@@ -3,16 +3,34 @@ import unicode
 import ./agent { Agent, Break, Kind }
 import ./clock { Quarter, Span, TimeOfDay, quarters_per_day }
 import ./language { Language, Languages }
-import ./spreadsheet { Mistake, Row }
+import ./spreadsheet { Edit, Mistake, Row }
 
 const columns: [Str] = ["agent", "activity", "from", "to", "languages", "window_from", "window_to"]
 
-pub type Roster { pub readonly agents: List<Agent> }
+// This is the file as it was read. Moves are made in a Plan.
+pub type Roster { pub readonly agents: List<Agent>, source: Text, break_rows: List<BreakRow> }
+
+// The row that an agent's break came from.
+data BreakRow { number: Size, owner: Size, index: Size }
+
+// Returns the file with its breaks at the times that they have in `moved`, which is these agents
+// after some moves. The leader's own columns, order and spelling are kept.
+pub fn Roster.text_with(self, moved: [Agent]) -> Text {
+  var edits = List<Edit>()
+  for row in @break_rows {
+    time = moved[row.owner].breaks[row.index].time
+    if time == @agents[row.owner].breaks[row.index].time { continue }
+    edits.push(Edit { row_number: row.number, column: "from", value: clock.label(time.start) })
+    edits.push(Edit { row_number: row.number, column: "to", value: clock.label(time.end) })
+  }
+
+  spreadsheet.with_edits(@source, edits)
+}
 
 // `hours` is the day that's being planned, which settles the day that each time falls on.
 pub fn parse(text: Str, hours: Span) -> Roster {
   rows = spreadsheet.rows(text, columns)
-  var agents = List<Agent>(), positions = Map<Text, Size>()
+  var agents = List<Agent>(), positions = Map<Text, Size>(), break_rows = List<BreakRow>()
 
   // The shifts are read first, so that the rows can be in any order.
   for row in rows {
@@ -29,13 +47,14 @@ pub fn parse(text: Str, hours: Span) -> Roster {
     pause = read_break(row, hours)
     name = read_name(row)
     owner = positions.get(unicode.name_key(name)) else fail row.mistake("{name} has no shift")
+    break_rows.push(BreakRow { number: row.number, owner, index: agents[owner].breaks.size })
     agents[owner].add_break(pause) catch reason {
       fail row.mistake("{name}'s {pause.kind.name} is {reason.text()}")
     }
   }
 
   if agents.is_empty() { fail Mistake { message: "there are no shifts" } }
-  Roster { agents }
+  Roster { agents, source: text, break_rows }
 }
 
 fn is_shift(row: Row) -> Bool { row.cell("activity").equals_no_case_ascii("shift") }

@@ -90,3 +90,23 @@ test "any times are either read as written or refused" (
   expect roster.agents[0].shift.text() == "{cells[0]}-{cells[1]}"
   expect roster.agents[0].breaks[0].time.text() == "{cells[2]}-{cells[3]}"
 }
+
+test "a move changes two cells, and the rest of the file is kept" {
+  before = "\u{feff}Note;To;From;Agent;Activity;Languages;Window_from;Window_to\r\n\r\n"
+    + "\"two\nlines\";9:30;9:15;منى;rest;;;\r\n;;;;;;;\r\n"
+    + ";17:00;9:00;منى;shift;Arabic, French;;\r\n=A1;12:30;12:00;منى;meal;;;"
+  roster = parse(before, day)
+  expect roster.text_with(roster.agents) == before
+
+  var moved = copy roster.agents
+  moved[0].move_break(1, 52)
+  expect roster.text_with(moved) == before.replace("12:30;12:00", "13:30;13:00")
+}
+
+test "a break reads back wherever it's moved, even across midnight" {
+  night = Span { start: 88, end: 104 }
+  roster = parse(heading + "Omar,shift,22:00,02:00,english,,\nOmar,meal,23:00,23:30,,,\n", night)
+  var moved = copy roster.agents
+  moved[0].move_break(0, each(88..=102))
+  expect parse(roster.text_with(moved), night).agents == moved
+}

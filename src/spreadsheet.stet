@@ -1,4 +1,4 @@
-// Reads the CSV files that the team leader keeps in a spreadsheet.
+// Reads and changes the CSV files that the team leader keeps in a spreadsheet.
 import csv
 import unicode
 import ./clock { TimeOfDay }
@@ -49,4 +49,21 @@ pub fn Row.mistake(self, message: Str) -> Mistake {
 pub fn Row.time(self, column: Str) -> TimeOfDay {
   clock.parse(@cell(column))
     else fail @mistake("{column} must be a time on a quarter hour, such as 09:15")
+}
+
+pub data Edit { row_number: Size, column: Str, value: Text }
+
+// Changes some cells of a text that `rows` has read, and leaves the rest of it byte for byte.
+pub fn with_edits(text: Str, edits: [Edit]) -> Text {
+  {
+    names = open(text).names
+    changes = edits.map(each => {
+      column = names.find(each.column) else panic("the column was among those that `rows` required")
+      csv.Change.set(each.row_number, column, each.value)
+    })
+
+    csv.with_changes(text, csv.Writer.for_people(csv.guess_separator(text)), changes)
+  } catch _ {
+    panic("these rows were read from this text")
+  }
 }

@@ -15,23 +15,27 @@ const offer_keys: [Char] = ['1', '2', '3', '4', '5', '6']
 const offers_per_row = 3
 const offer_width = 26
 
-// These are the title and everything below the chart.
-const rows_besides_chart = 9
+// These are the title and everything below the chart, apart from the messages.
+const rows_besides_chart = 8
 
 // This runs again after every key, so change the state only inside a handler.
 pub fn show(edit app: App) {
-  ui.with_size((_, rows) => {
+  ui.with_size((columns, rows) => {
+    messages = message_rows(app, columns)
     title(app)
     wanted = app.plan.agents.size + chart.rows_besides_lanes
-    height = min(wanted, max(rows - rows_besides_chart, chart.rows_besides_lanes + 1))
+    height =
+      min(wanted, max(rows - rows_besides_chart - messages.size, chart.rows_besides_lanes + 1))
     ui.canvas(height: :fixed(height), (edit frame) => chart.draw(edit frame, app))
     ui.separator()
     quarter_details(app)
-    ui.label(bottleneck.find(app.plan, app.quarter)?.text() else "Every line is covered then.")
+    ui.label(
+      bottleneck.find(app.plan, app.quarter)?.text() else "No line is short in this quarter hour."
+    )
     ui.label(selection(app), style: bold)
     if app.selected() is not none { offer_rows(app) }
     ui.spacer()
-    ui.label(app.notice, style: Style { color: :yellow })
+    for message in messages { ui.styled_text(message, wraps: false) }
     ui.key_help()
   })
 
@@ -145,4 +149,17 @@ fn offer_rows(app: App) {
   }
 
   ui.styled_text(runs, wraps: false)
+}
+
+// There's always a row for the notice, so that the chart doesn't jump when one appears.
+fn message_rows(app: App, columns: Size) -> List<List<Run>> {
+  var rows = tui.wrap([Run { text: app.notice, style: Style { color: :yellow } }], columns)
+  if rows.is_empty() { rows.push([]) }
+  if not app.save_problem.is_empty() {
+    rows.append(
+      tui.wrap([Run { text: "Not saved: {app.save_problem}", style: chart.alarm }], columns)
+    )
+  }
+
+  rows
 }

@@ -48,7 +48,7 @@ test "the screen has a lane for each agent, and each line's shortages" {
       {"─".repeat(80)}
       12:00  Arabic has 2, needs 2  English has 1, needs 1  French has 1, needs 1
       """
-      + "\nEvery line is covered then.\nMona: French calls"
+      + "\nNo line is short in this quarter hour.\nMona: French calls"
 }
 
 test "the arrows move the cursor, which stops at the edges" {

@@ -1,0 +1,66 @@
+// The team leader's files. Only this module reads or writes them.
+import io
+import ./agent { Agent }
+import ./needs
+import ./plan { Plan }
+import ./roster { Roster }
+
+// A whole sentence for the team leader.
+pub data Trouble { message: Text }
+
+pub data Paths { roster: Path, needs: Path }
+
+pub type Desk {
+  paths: Paths,
+  roster: Roster,
+  // What the roster file holds, unless somebody else has changed it. A save that fails may still
+  // have been written, so after one there are several texts that it might hold.
+  ours: List<Text>,
+}
+
+// The screen freezes while a save waits for another copy of the program to finish its own.
+const save_wait = 1s
+
+pub fn open(paths: Paths) -> (Desk, Plan) {
+  text = read(paths.roster)
+  (team, day) = load(paths, text)
+  (Desk { paths, roster: team, ours: [text] }, day)
+}
+
+fn read(path: Path) -> Text {
+  io.read_text(path) catch e { fail Trouble { message: e.unquoted() } }
+}
+
+fn load(paths: Paths, roster_text: Str) -> (Roster, Plan) {
+  needs_text = read(paths.needs)
+  wanted = needs.parse(needs_text) catch e {
+    fail Trouble { message: "{paths.needs.display()}: {e.message}" }
+  }
+
+  team = roster.parse(roster_text, wanted.hours) catch e {
+    fail Trouble { message: "{paths.roster.display()}: {e.message}" }
+  }
+
+  (team, Plan.new(wanted, team.agents))
+}
+
+pub fn Desk.roster_text(self, agents: [Agent]) -> Text { @roster.text_with(agents) }
+
+// Writes the moves to the roster file, unless it has them already.
+pub fn Desk.save(edit self, agents: [Agent]) {
+  text = @roster_text(agents)
+  if @ours == [text] { return }
+
+  io.update(@paths.roster, wait: save_wait, found => {
+    if not (found is some(bytes) and @ours.any(each => each.bytes == bytes)) {
+      fail Trouble { message: "something else has changed {@paths.roster.display()}." }
+    }
+
+    copy text.bytes
+  }) catch io.Error(e) {
+    @ours.push_unique(text)
+    fail Trouble { message: e.unquoted() }
+  }
+
+  @ours = [text]
+}
