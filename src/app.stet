@@ -20,7 +20,7 @@ pub type App {
   undo_moves: List<Move> = [],
 }
 
-pub type Request = save
+pub type Request = save | reload
 
 data Move { lane: Size, index: Size, start: Quarter }
 
@@ -33,6 +33,15 @@ pub fn App.new(take plan: Plan) -> App {
   require not plan.agents.is_empty()
 
   App { lane: 0, quarter: plan.agents[0].shift.start, plan }
+}
+
+// Moves can still be undone if only the needs have changed.
+pub fn App.replace_plan(edit self, take plan: Plan) {
+  require not plan.agents.is_empty()
+
+  if plan.agents != @plan.agents { @undo_moves.clear() }
+  @plan = plan
+  @move_cursor(0, 0)
 }
 
 pub fn App.agent(self) -> read Agent { @plan.agents[@lane] }

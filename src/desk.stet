@@ -64,3 +64,12 @@ pub fn Desk.save(edit self, agents: [Agent]) {
 
   @ours = [text]
 }
+
+// Reads both files again. If nobody else has changed the roster, moves that aren't saved are kept.
+pub fn Desk.reload(edit self, agents: [Agent]) -> Plan {
+  found = read(@paths.roster)
+  (team, day) = load(@paths, if @ours.has(found) { @roster_text(agents) } else { found })
+  if not @ours.has(found) { @ours = [found] }
+  @roster = team
+  day
+}

@@ -27,11 +27,19 @@ fn State.save(edit self) {
   @desk.save(@app.plan.agents) catch e { @app.save_problem = e.message }
 }
 
+fn State.reload(edit self) {
+  day = @desk.reload(@app.plan.agents) catch e { return @app.notice.add("Not loaded: {e.message}") }
+  @app.replace_plan(day)
+  @app.notice = "Loaded the roster and the needs again."
+  @save()
+}
+
 // Does the work on the files that the last key called for, and retries a save that failed.
 fn State.serve(edit self) {
   if not @app.save_problem.is_empty() and ui.every("retry", retry_interval) { @save() }
   match @app.request.take() else return {
     :save => @save()
+    :reload => @reload()
   }
 }
 

@@ -118,3 +118,44 @@ test "a save that finds the disk full is tried again" with scenarios {
     expect read_file("roster.csv") == roster_with_meal("13:15,13:45")
   })
 }
+
+test "r loads new needs, and moves can still be undone" with scenarios {
+  in_office(() => {
+    app = open_lanes()
+    press(app, "\t1", "Every line is covered")
+    write_file("needs.csv", needs_csv.replace("13:15,1,1,1", "13:15,1,2,1"))
+    press(app, "r", "Short by 15")
+    press(app, "u", "Short by 30")
+    expect read_file("roster.csv") == roster_csv
+  })
+}
+
+test "r takes somebody else's roster, and later moves are saved in it" with scenarios {
+  in_office(() => {
+    app = open_lanes()
+    theirs = roster_csv.lines()[..3].join("\n")
+    write_file("roster.csv", theirs)
+    press(app, "\t\t>", "Not saved")
+    press(app, "ru", "There's nothing to undo.")
+    expect not screen(app).contains("Not saved") and read_file("roster.csv") == theirs
+    press(app, "\t<", "Mona: meal 12:00-12:30")
+    expect read_file("roster.csv") == theirs.replace("12:15,12:45", "12:00,12:30")
+  })
+}
+
+test "r loses nothing if a file has a mistake, or the disk is full" with scenarios {
+  in_office(() => {
+    app = open_lanes()
+    main_host().edit_disk(disk => disk.free_bytes = 0)
+    press(app, "\t1", "Not saved")
+    press(app, "r", "Loaded")
+    expect screen(app).contains("Not saved") and screen(app).contains("Mona: meal 13:15-13:45")
+
+    main_host().edit_disk(disk => disk.free_bytes = 1_000_000)
+    write_file("needs.csv", "time\n")
+    press(app, "r", "Not loaded: needs.csv: there's no arabic column")
+    app.type_text("q")
+    expect app.wait_for_exit(1s) == 0
+    expect read_file("roster.csv") == roster_with_meal("13:15,13:45")
+  })
+}

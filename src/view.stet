@@ -47,6 +47,7 @@ pub fn show(edit app: App) {
 
   cursor_keys(edit app)
   moving_keys(edit app)
+  if ui.is_pressed(:char('r'), help: "reload") { app.request = :reload }
   if ui.is_pressed(:char('q'), help: "quit") { ui.quit() }
 }
 
