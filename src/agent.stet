@@ -13,6 +13,11 @@ pub table Kind | letter: Str {
 // A break that has a window is protected.
 pub data Break { kind: Kind, time: Span, window: Span? = none }
 
+// Words to put after a break's name, which are none if it isn't protected.
+pub fn Break.protection(self) -> Text {
+  if @window is some(window) { ", protected within {window.text()}" } else { "" }
+}
+
 pub type Agent {
   pub readonly name: Text,
   pub readonly speaks: Languages,

@@ -20,7 +20,7 @@ pub type App {
   undo_moves: List<Move> = [],
 }
 
-pub type Request = save | reload
+pub type Request = save | reload | print
 
 data Move { lane: Size, index: Size, start: Quarter }
 

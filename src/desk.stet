@@ -1,6 +1,7 @@
 // The team leader's files. Only this module reads or writes them.
 import io
 import ./agent { Agent }
+import ./day_sheet
 import ./needs
 import ./plan { Plan }
 import ./roster { Roster }
@@ -72,4 +73,20 @@ pub fn Desk.reload(edit self, agents: [Agent]) -> Plan {
   if not @ours.has(found) { @ours = [found] }
   @roster = team
   day
+}
+
+// Writes everyone's day to a file in the working folder, and returns its name.
+pub fn Desk.write_day_sheet(self, day: Plan) -> Text {
+  path: Path = "day-sheet.txt"
+  {
+    if io.is_same_file(path, @paths.roster) or io.is_same_file(path, @paths.needs) {
+      fail Trouble { message: "{path.display()} is one of the files that were loaded." }
+    }
+
+    io.save(path, day_sheet.text(day))
+  } catch io.Error(e) {
+    fail Trouble { message: e.unquoted() }
+  }
+
+  path.display()
 }

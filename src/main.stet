@@ -1,4 +1,4 @@
-// lanes ROSTER NEEDS
+// lanes [--print] ROSTER NEEDS
 //
 // Shows a contact center's day on the terminal. Each break that's moved is saved in ROSTER at once.
 import cli
@@ -8,11 +8,16 @@ import system
 import terminal
 import extra/term_ui as ui
 import ./app { App }
+import ./day_sheet
 import ./desk { Desk, Paths, Trouble }
 import ./view
 
 // Plans the day's breaks, and checks that every language line stays covered.
-data Options { roster: cli.File, needs: cli.File }
+data Options {
+  roster: cli.File,  // a CSV file of shifts and breaks, in which moves are saved
+  needs: cli.File,   // a CSV file of the agents needed on each line in each quarter hour
+  print: Bool,       // print everyone's day, and don't open the screen
+}
 
 Options is cli.Cli { roster as "ROSTER", needs as "NEEDS" }
 
@@ -34,12 +39,21 @@ fn State.reload(edit self) {
   @save()
 }
 
+fn State.print(edit self) {
+  name = @desk.write_day_sheet(@app.plan) catch e {
+    return @app.notice.add("Not printed: {e.message}")
+  }
+
+  @app.notice = "Everyone's day is in {name}, ready for the printer."
+}
+
 // Does the work on the files that the last key called for, and retries a save that failed.
 fn State.serve(edit self) {
   if not @app.save_problem.is_empty() and ui.every("retry", retry_interval) { @save() }
   match @app.request.take() else return {
     :save => @save()
     :reload => @reload()
+    :print => @print()
   }
 }
 
@@ -60,6 +74,14 @@ fn run_on_screen(edit state: State) -> ui.Ending {
 
 fn run(options: Options) -> u8 {
   (files, day) = desk.open(Paths { roster: options.roster.path(), needs: options.needs.path() })
+  if options.print {
+    io.write_stdout(day_sheet.text(day)) catch e {
+      fail Trouble { message: "output was lost: {e}" }
+    }
+
+    return 0
+  }
+
   var state = State { app: App.new(day), desk: files }
   ending = run_on_screen(edit state)
 

@@ -159,3 +159,22 @@ test "r loses nothing if a file has a mistake, or the disk is full" with scenari
     expect read_file("roster.csv") == roster_with_meal("13:15,13:45")
   })
 }
+
+test "p writes the day on the screen, and --print gives the same from the saved files"
+    with scenarios {
+  in_office(() => {
+    app = open_lanes()
+    press(app, "\t2p", "Everyone's day is in day-sheet.txt")
+    sheet = read_file("day-sheet.txt") else panic("there's no sheet")
+    expect sheet.contains("13:30-14:00  MEAL")
+    expect run_command("--print roster.csv needs.csv") == CommandResult { stdout: sheet }
+  })
+}
+
+test "p doesn't write over a file that was loaded" with scenarios {
+  in_office(() => {
+    write_file("day-sheet.txt", needs_csv)
+    press(start_command("roster.csv day-sheet.txt", has_terminal: true), "p", "Not printed")
+    expect read_file("day-sheet.txt") == needs_csv
+  })
+}

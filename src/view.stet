@@ -47,6 +47,7 @@ pub fn show(edit app: App) {
 
   cursor_keys(edit app)
   moving_keys(edit app)
+  if ui.is_pressed(:char('p'), help: "print") { app.request = :print }
   if ui.is_pressed(:char('r'), help: "reload") { app.request = :reload }
   if ui.is_pressed(:char('q'), help: "quit") { ui.quit() }
 }
@@ -110,13 +111,7 @@ fn selection(app: App) -> Text {
     :calls(line) => "{line.title} calls"
     :away(index) => {
       pause = app.agent().breaks[index]
-      protection = if pause.window is some(window) {
-        ", protected within {window.text()}"
-      } else {
-        ""
-      }
-
-      "{pause.kind.name} {pause.time.text()}{protection}"
+      "{pause.kind.name} {pause.time.text()}{pause.protection()}"
     }
   }
 
