@@ -12,6 +12,7 @@ pub type App {
   pub readonly quarter: Quarter,
   // What the last key did, or why it did nothing.
   pub notice: Text = "",
+  pub shows_help: Bool = false,
   // Why the roster file doesn't have the latest moves. It's empty if it does.
   pub save_problem: Text = "",
   // Work on the files that the last key called for, which is left to the caller.

@@ -6,8 +6,8 @@ import ./needs
 import ./plan { Plan }
 import ./roster { Roster }
 
-// A whole sentence for the team leader.
-pub data Trouble { message: Text }
+// Both are for the team leader to read, but the advice only applies while the screen is open.
+pub data Trouble { message: Text, advice: Text = "" }
 
 pub data Paths { roster: Path, needs: Path }
 
@@ -54,7 +54,10 @@ pub fn Desk.save(edit self, agents: [Agent]) {
 
   io.update(@paths.roster, wait: save_wait, found => {
     if not (found is some(bytes) and @ours.any(each => each.bytes == bytes)) {
-      fail Trouble { message: "something else has changed {@paths.roster.display()}." }
+      fail Trouble {
+        message: "something else has changed {@paths.roster.display()}.",
+        advice: "Press r to load it and drop your unsaved moves, or q to quit and list them.",
+      }
     }
 
     copy text.bytes

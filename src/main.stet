@@ -29,7 +29,7 @@ type State { app: App, desk: Desk }
 
 fn State.save(edit self) {
   @app.save_problem.clear()
-  @desk.save(@app.plan.agents) catch e { @app.save_problem = e.message }
+  @desk.save(@app.plan.agents) catch e { @app.save_problem = "{e.message} {e.advice}" }
 }
 
 fn State.reload(edit self) {

@@ -80,7 +80,7 @@ test "a change made elsewhere isn't overwritten, and the moves are printed inste
     app = open_lanes()
     theirs = roster_csv + "Sara,rest,13:00,13:15,,,,\n"
     write_file("roster.csv", theirs)
-    press(app, "\t1", "Not saved: something else has changed roster.csv.")
+    press(app, "\t1", "Not saved: something else has changed roster.csv. Press r")
     app.type_text("q")
     expect app.wait_for_exit(1s) == 1 and read_file("roster.csv") == theirs
     expect app.terminal_output().contains("Mona,meal,13:15,13:45")

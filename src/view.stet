@@ -5,6 +5,7 @@ import ./app { App, effect }
 import ./bottleneck
 import ./chart
 import ./clock
+import ./help
 import ./language { Language }
 
 const bold = Style { bold: true }
@@ -48,8 +49,10 @@ pub fn show(edit app: App) {
   cursor_keys(edit app)
   moving_keys(edit app)
   if ui.is_pressed(:char('p'), help: "print") { app.request = :print }
-  if ui.is_pressed(:char('r'), help: "reload") { app.request = :reload }
+  if ui.is_pressed(:char('r')) { app.request = :reload }
+  if ui.is_pressed(:char('?'), help: "help") { app.shows_help = true }
   if ui.is_pressed(:char('q'), help: "quit") { ui.quit() }
+  if app.shows_help and help.show() { app.shows_help = false }
 }
 
 fn cursor_keys(edit app: App) {

@@ -147,3 +147,15 @@ test "n says so if moving breaks can't help" {
   expect screen.contains("French needs 12, and nobody available speaks it.")
   expect screen.contains("Nobody who could help is on a break then.")
 }
+
+test "? explains the chart, and keys move nothing until it's closed" {
+  expect screen_after("?").contains("mm meal  pp prayer  cc coaching  rr rest")
+  closed = screen_after("\t?>1" + each("?", "q", "\x1b"))
+  expect closed.contains("Mona: meal 12:15-12:45") and not closed.contains("Help")
+}
+
+test "the list of keys fits on the last row of an ordinary screen" {
+  var app = large_app()
+  expect type_keys(edit app, "").lines()[23].trim_end()
+    == "tab break  n shortage  < earlier  > later  u undo  p print  ? help  q quit"
+}
