@@ -159,3 +159,26 @@ test "the list of keys fits on the last row of an ordinary screen" {
   expect type_keys(edit app, "").lines()[23].trim_end()
     == "tab break  n shortage  < earlier  > later  u undo  p print  ? help  q quit"
 }
+
+test "whatever keys are pressed, breaks stay whole and in bounds, and can be put back" (
+  drawn: office.SmallDay,
+  choices: List<u8>,
+) {
+  keys: [Str] = ["\t", back_tab, "n", "<", ">", "1", "2", "6", "u", up, down, left, right]
+  loaded = drawn.plan()
+  var app = App.new(loaded)
+  typed = choices.first_items(20)
+  for choice in typed {
+    _ = type_keys(edit app, keys[choice % keys.size])
+    for lane, owner in app.plan.agents {
+      for index, pause in owner.breaks {
+        first = loaded.agents[lane].breaks[index]
+        expect pause.time.length() == first.time.length() and owner.shift.contains(pause.time)
+        expect (first.window else owner.shift).contains(pause.time)
+      }
+    }
+  }
+
+  _ = type_keys(edit app, "u".repeat(typed.size))
+  expect app.plan == loaded
+}

@@ -1,0 +1,142 @@
+#!/usr/bin/env python3
+"""Runs the built program, $PROGRAM, on a terminal with 2,000 agents and a 24-hour day.
+
+It then checks the printed sheet against the saved roster and the needs, by rules of its own.
+"""
+import csv
+import fcntl
+import itertools
+import os
+import pty
+import random
+import re
+import select
+import struct
+import subprocess
+import termios
+import time
+
+AGENTS = 2000
+LINES = ["Arabic", "English", "French"]
+GROUPS = [group for size in (1, 2, 3) for group in itertools.combinations(LINES, size)]
+
+
+def label(quarter):
+    return f"{quarter // 4 % 24:02}:{quarter % 4 * 15:02}"
+
+
+def quarters(start, end):
+    first, last = (int(text[:2]) * 4 + int(text[3:]) // 15 for text in (start, end))
+    return range(first, last or 96)
+
+
+def write_files():
+    rng = random.Random(1)
+    with open("roster.csv", "w") as file:
+        file.write("agent,activity,from,to,languages,window_from,window_to\n")
+        for number in range(AGENTS):
+            start = rng.randrange(0, 65, 8)
+            meal, prayer = start + rng.randrange(8, 14), start + rng.randrange(20, 24)
+            languages = " ".join(rng.choice(GROUPS))
+            file.write(f"Agent {number},shift,{label(start)},{label(start + 32)},{languages},,\n")
+            file.write(f"Agent {number},meal,{label(meal)},{label(meal + 2)},,,\n")
+            window = f"{label(start + 20)},{label(start + 24)}"
+            file.write(f"Agent {number},prayer,{label(prayer)},{label(prayer + 1)},,{window}\n")
+
+    # Needs that swing this much make many agents change line in every quarter hour.
+    needs = [{line: rng.randrange(AGENTS // 4) for line in LINES} for _ in range(96)]
+    with open("needs.csv", "w") as file:
+        file.write("time,arabic,english,french\n")
+        for quarter, need in enumerate(needs):
+            file.write(",".join([label(quarter)] + [str(need[line]) for line in LINES]) + "\n")
+    return needs
+
+
+def read_roster():
+    with open("roster.csv") as file:
+        return list(csv.DictReader(file))
+
+
+def use_screen():
+    keyboard, terminal = pty.openpty()
+    fcntl.ioctl(terminal, termios.TIOCSWINSZ, struct.pack("4H", 40, 140, 0, 0))
+    command = [os.environ["PROGRAM"], "roster.csv", "needs.csv"]
+    program = subprocess.Popen(command, stdin=terminal, stdout=terminal)
+
+    def press(keys, expected):
+        began, screen = time.monotonic(), b""
+        os.write(keyboard, keys)
+        while expected not in screen:
+            assert select.select([keyboard], [], [], 30)[0], (expected, screen)
+            screen += os.read(keyboard, 65536)
+        print(f"{keys} took {time.monotonic() - began:.2f} s")
+
+    try:
+        press(b"", b"Break lanes")
+        press(b"\t", b"[1]")
+        press(b"1", b"Moved")
+        press(b"n1n1p", b"printer")
+        press(b"q", b"\x1b[?1049l")
+        assert program.wait(30) == 0
+    finally:
+        program.kill()
+
+
+def check_moves(before, after):
+    assert before != after and len(before) == len(after)
+    for old, new in zip(before, after):
+        assert {**old, "from": new["from"], "to": new["to"]} == new
+        taken = quarters(new["from"], new["to"])
+        assert len(taken) == len(quarters(old["from"], old["to"]))
+        if new["window_from"]:
+            assert set(taken) <= set(quarters(new["window_from"], new["window_to"]))
+
+
+def check_sheet(sheet, roster, needs):
+    speaks, free = {}, {}
+    for row in roster:
+        name, taken = row["agent"], set(quarters(row["from"], row["to"]))
+        if row["activity"] == "shift":
+            speaks[name], free[name] = set(row["languages"].split()), taken
+        else:
+            assert taken <= free[name]
+            free[name] -= taken
+
+    _, *days, summary = sheet.split("\n\n")
+    assert len(days) == AGENTS
+    staffed = [dict.fromkeys(LINES, 0) for _ in needs]
+    for day in days:
+        name, on_calls = day.split("\n")[0], []
+        for start, end, line in re.findall(r"(\S+)-(\S+)  (\w+) calls", day):
+            assert line in speaks[name]
+            for quarter in quarters(start, end):
+                on_calls.append(quarter)
+                staffed[quarter][line] += 1
+        assert on_calls == sorted(free[name])
+
+    shown = [dict.fromkeys(LINES, 0) for _ in needs]
+    for start, end, words in re.findall(r"  (\S+)-(\S+)  (.*)", summary):
+        for line, count in re.findall(r"(\w+) is (\d+) short", words):
+            for quarter in quarters(start, end):
+                shown[quarter][line] = int(count)
+
+    for quarter, need in enumerate(needs):
+        assert shown[quarter] == {line: max(need[line] - staffed[quarter][line], 0) for line in LINES}
+
+        # By Hall's theorem, the least shortage is the most that any group of lines lacks.
+        present = [speaks[name] for name in free if quarter in free[name]]
+        lacking = [
+            sum(need[line] for line in group) - sum(not each.isdisjoint(group) for each in present)
+            for group in GROUPS
+        ]
+        assert sum(shown[quarter].values()) == max(0, *lacking)
+
+
+needs = write_files()
+before = read_roster()
+use_screen()
+check_moves(before, read_roster())
+sheet = subprocess.check_output([os.environ["PROGRAM"], "--print", "roster.csv", "needs.csv"], text=True)
+with open("day-sheet.txt") as file:
+    assert file.read() == sheet
+check_sheet(sheet, read_roster(), needs)
