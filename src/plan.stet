@@ -1,5 +1,5 @@
 // The whole day: everyone's breaks, and who answers which line in each quarter hour.
-import ./agent { Agent, is_free }
+import ./agent { Agent, has_room, is_free }
 import ./clock { Quarter, Span }
 import ./cover { Coverage }
 import ./language { Language, Languages, Need }
@@ -151,10 +151,23 @@ pub fn Plan.activity(self, agent: Size, quarter: Quarter) -> Activity {
 pub fn Plan.move_break(edit self, agent: Size, index: Size, start: Quarter) {
   require agent < @agents.size, index < @agents[agent].breaks.size
 
+  claim succeeds == has_room((old @agents)[agent], index, start)
   claim if fails { self == old self }
+  claim if succeeds { @agents[agent].breaks[index].time.start == start }
+  claim keeps_breaks((old @agents)[agent], @agents[agent])
   claim @needs == old @needs and @agents.size == old @agents.size
   claim every other in 0..@agents.size { other == agent or @agents[other] == (old @agents)[other] }
 
   @agents[agent].move_break(index, start)
   @assignments = assign_day(@needs, @agents)
+}
+
+// The agent has the same shift, and every break has the same length and the same window.
+spec fn keeps_breaks(before: Agent, after: Agent) -> Bool {
+  after.shift == before.shift
+    and after.breaks.size == before.breaks.size
+    and every i, pause in after.breaks {
+      pause.time.end - pause.time.start == before.breaks[i].time.end - before.breaks[i].time.start
+        and pause.window == before.breaks[i].window
+    }
 }
