@@ -21,3 +21,23 @@
 5. A time that's offered can be taken, and leaves the shortage that the offer said.
 6. What's saved and printed is the day on the screen, and a save never overwrites somebody else's
    changes.
+
+## Other rules
+- Coaching takes an agent off the lines, and moves as any break does.
+- Everyone who's available is put on a line, even if it has enough. An agent stays on the line that
+  they last answered until a short line wants them, so a move can change lines later in the day.
+- When two lines have an equal claim to an agent, Arabic comes before English, and English before
+  French.
+- Shortages are added up in agent-minutes, so one agent missing for a quarter hour is 15.
+- The offers are the six best for coverage, nearest first among equals, even if they're worse than
+  the present time. A meal is offered any hour of the shift, unless it's given a window.
+- `<` and `>` hop over the agent's other breaks.
+- Every shift has to be within the hours of the needs, since no need is assumed to be 0. A window
+  may reach outside them, and one that opens before the day is shown as opening with it.
+- Names that differ only in case, spacing or invisible marks are the same agent.
+- A file with a mistake is refused whole, with the row of the first one. At the start, that exits
+  with 1, and at `r` it leaves the day as it was.
+- A save that fails is shown, and tried again every 5 seconds. If it still fails at the end, the
+  roster with its moves is printed, and the exit code is 1.
+- If something else has changed the roster, `r` takes that version, and drops the unsaved moves and
+  the undo history.

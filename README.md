@@ -1,2 +1,78 @@
 # Break lanes
-Plans a contact center's breaks on the terminal, and checks that every language line stays covered.
+A full-screen terminal program for a contact center's team leader. Each agent has a lane of calls,
+breaks and coaching. As you move a break, the program reassigns the agents among the Arabic, English
+and French lines, shows what's still short and why, and offers better times.
+
+    stet build
+    cp sample/*.csv tmp/
+    tmp/main tmp/roster.csv tmp/needs.csv
+    tmp/main --print tmp/roster.csv tmp/needs.csv
+
+The third command opens the screen, where `n` and then `1` fills the first shortage. The last
+prints everyone's day.
+
+```
+                    08  09  10  11  12  13  14  15  16  17  18  19
+> Mona Adel     AEF E──────ArAF───A─FpA─mmA─F───A───
+  Karim Fawzy   A F F─────────cccF──────mmF─────pF──
+  ⋮
+1-10 of 11 ─────────────────────────────▼───────────────────────────
+  Arabic            ·········+······+1·+·1·+····1·++111++·++········
+  English           ····+++·········+·····++··++·············+·+++++
+  French            ·············+······11·····+·+++····111·········
+
+French needs 2, and only 1 available agent speaks it.
+Mona Adel: meal 13:00-13:30
+[1] 13:30 fills 30 min    [2] 14:30 fills 30 min    [3] 15:15 fills 30 min
+```
+A capital is the line that an agent answers, and a small letter is a break. Below the lanes, a
+number is how many agents a line is short, `·` means just covered, and `+` means some to spare.
+
+| Key | What it does |
+|-|-|
+| Arrows, Home, End, PgUp, PgDn | Move the cursor. The break under it is selected |
+| Tab, Shift-Tab | Select the next or the previous break |
+| `n` | Go to the next shortage, and to a break that causes it |
+| `<` `>` or `,` `.` | Move the break earlier or later |
+| `1` to `6` | Move it to a time that's offered |
+| `u` | Undo a move |
+| `p` | Write everyone's day to day-sheet.txt in the working folder, replacing the last one |
+| `r` | Load both files again |
+| `?`, `q` | Help, quit |
+
+Each move is saved in the roster at once. Only that break's `from` and `to` cells change.
+
+## The files
+Both are CSV in UTF-8, and may have other columns of your own. Every time is on a quarter hour. The
+needs have a row for each quarter hour in turn, for up to 24 hours, and may run past midnight.
+
+    time,arabic,english,french
+    12:00,2,1,1
+    12:15,2,1,1
+    12:30,1,1,1
+
+The roster has a row for each agent's `shift`, and one for each `meal`, `prayer`, `coaching` or
+`rest`. A break that has a window is protected.
+
+    agent,activity,from,to,languages,window_from,window_to
+    Mona,shift,12:00,12:45,Arabic French,,
+    Mona,prayer,12:15,12:30,,12:00,12:30
+
+## What's proved
+- An agent is on one line at most, speaks its language, and is on shift and not on a break.
+- A line's shortage is its need less the agents on it. No assignment of those available would leave
+  a smaller total in that quarter hour.
+- The assignment never leaves a needed line unanswered while someone who speaks its language shares
+  another line with a colleague.
+- A move keeps every break's length and window. It succeeds exactly when the break would be inside
+  the shift, inside its window, and clear of the agent's other breaks. A refused move changes nothing.
+- Every time that's offered is one that the break can be moved to.
+
+## What's only tested
+- Reading the files, saving, undo, the keys, and putting the plan on the screen and on paper.
+- That no allowed time is missing from the offers, their order, and what each says it would fill.
+- The reason given for a shortage, and how a shortage is shared between lines.
+- That reassigning always finishes. With 2,000 agents and a 24-hour day, a move takes about 0.2 s.
+
+Each save checks at run time that nothing else has changed the roster. That can't catch another
+program that writes in the same instant, or a spreadsheet that later saves its own older copy.
