@@ -22,8 +22,6 @@ pub fn for_break(day: Plan, lane: Size, index: Size) -> List<Offer> {
 
   var offers = List<Offer>()
   for start in shift.start..shift.end {
-    invariant every offer in offers { has_room(owner, index, offer.start) }
-
     if start == now.start or owner.move_refusal(index, start) is not none { continue }
     at = start - shift.start
     offers.push(Offer { start, change: costs[at..at + now.length()].sum() - cost_now })

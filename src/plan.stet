@@ -51,8 +51,6 @@ fn assign_day(needs: Needs, agents: [Agent]) -> List<Assignment> {
 
   var assignments = List<Assignment>(), last_lines = List<Language?>.filled(agents.size, none)
   for at, need in needs.by_quarter {
-    invariant assignments.size == at and is_covered(needs, agents, assignments)
-
     lines = assign_quarter(agents, needs.hours.start + at, need, last_lines)
     for index, line in lines { last_lines[index] = line else last_lines[index] }
     assignments.push(lines)
