@@ -1,4 +1,5 @@
 import system { FakeDisk }
+import tasks
 import ./office { needs_csv, roster_csv }
 
 fn office_disk() -> FakeDisk {
@@ -28,4 +29,17 @@ test "whatever the disk does to some saves, the file stays whole and a later one
   files.save(day.agents)
   Disk.restart(0)  // The power fails.
   expect open_office().1 == day
+}
+
+test "of two saves at once, exactly one succeeds, and it's the one in the file" {
+  (opened, loaded) = open_office()
+  saved = simulate(only: [], () => tasks.map_index(2, leader => {
+    var files = copy opened, day = copy loaded
+    day.move_break(0, 0, 53 + leader)
+    files.save(day.agents) catch _ { return false }
+    true
+  }))
+
+  expect saved[0] != saved[1]
+  expect open_office().1.agents[0].breaks[0].time.start == if saved[0] { 53 } else { 54 }
 }
