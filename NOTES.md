@@ -8,6 +8,10 @@
   agent.
 - **Does any break last less than a quarter hour, or start between two?** The needs come by the
   quarter hour, so all times do. A time such as 12:10 is refused, and never rounded.
+- **Is a window from 21:00 to 09:00 a night, or a day that's written backward?** Up to 12 hours,
+  it's taken as written. A longer one that reaches outside the needs' hours is refused as backward
+  if it passes midnight, or if it leaves the shift and comes round into it again. So is a window
+  whose two times are the same, though 00:00 to 24:00 is a whole day.
 - **Can an agent work two shifts in a day?** The brief speaks of "each agent's shift", so a second
   one is refused.
 
@@ -34,6 +38,8 @@
 - `<` and `>` hop over the agent's other breaks.
 - Every shift has to be within the hours of the needs, since no need is assumed to be 0. A window
   may reach outside them, and one that opens before the day is shown as opening with it.
+- If a window is at both ends of a long shift, as 23:00 to 00:30 is of 00:00 to 24:00, its break
+  stays at the end where the roster has it.
 - Names that differ only in case, spacing or invisible marks are the same agent.
 - A file with a mistake is refused whole, with the row of the first one. At the start, that exits
   with 1, and at `r` it leaves the day as it was.

@@ -3,11 +3,14 @@
 pub const quarters_per_day = 96
 
 // Quarter hours since the midnight before the plan begins. A plan can begin at any time and last
-// for 24 hours, so it may run on into a second day.
-pub type Quarter = Int where 0 <= it <= 2 * quarters_per_day
+// for 24 hours, so it may run on into a second day, and a break's window into a third.
+pub type Quarter = Int where 0 <= it <= 3 * quarters_per_day
 
 // A time as a clock shows it, which doesn't say what day it is.
 pub type TimeOfDay = Int where 0 <= it < quarters_per_day
+
+// A time as it's written, where 24:00 is the midnight at the end of a day.
+pub type Reading = Int where 0 <= it <= quarters_per_day
 
 // A stretch of time that includes `start` and doesn't include `end`.
 pub data Span { start: Quarter, end: Quarter } where start < end
@@ -28,14 +31,18 @@ pub fn label(quarter: Quarter) -> Text {
   "{(quarter / 4 % 24).zero_pad(2)}:{(quarter % 4 * 15).zero_pad(2)}"
 }
 
+// Returns the first quarter, from `earliest` on, at which the clock shows that time.
+pub fn first_at(time: Reading, earliest: Size) -> Size {
+  earliest + (time - earliest).floor_mod(quarters_per_day)
+}
+
 // Reads a time such as 9:15, 09:15 or 24:00. Spreadsheets often add seconds, as in 09:15:00.
-pub fn parse(text: Str) -> TimeOfDay? {
+pub fn parse(text: Str) -> Reading? {
   (hours, rest) = text.cut(':')
   (minutes, seconds) = (try rest).cut(':')
   if hours.size > 2 or (seconds else "00") != "00" { return none }
 
   hour = try hours.parse_digits(10)
   quarter = try ["00", "15", "30", "45"].find(minutes)
-  if hour == 24 and quarter == 0 { return 0 }
-  TimeOfDay.of(hour * 4 + quarter)
+  Reading.of(hour * 4 + quarter)
 }

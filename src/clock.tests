@@ -1,5 +1,5 @@
 expect parse("00:00") == 0 and parse("9:15") == 37 and parse("23:45") == 95
-expect parse("09:15:00") == 37 and parse("24:00") == 0
+expect parse("09:15:00") == 37 and parse("24:00") == 96
 
 test "a time that isn't on a quarter hour is refused, and never rounded" {
   expect parse(each("12:10", "12:15:30", "12:5", "12:60", "24:15", "25:00", "-1:00")) is none
@@ -10,7 +10,7 @@ test "so is anything else that isn't a time" {
 }
 
 test "a label reads back as its time of day" {
-  quarter = each(0..=192)
+  quarter = each(0..=288)
   expect parse(label(quarter)) == quarter % 96
 }
 

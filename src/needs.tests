@@ -23,6 +23,11 @@ test "a day can run past midnight, for up to 24 hours" {
   expect mistake_in(text + "23:45,1,1,1") == "row 98: the day is already 24 hours long"
 }
 
+test "midnight can be written as 24:00" {
+  expect parse(heading + "23:45,1,1,1\n24:00,1,1,1").hours == Span { start: 95, end: 97 }
+  expect parse(heading + "24:00,1,1,1").hours == Span { start: 0, end: 1 }
+}
+
 test "a quarter hour can't be skipped, repeated or out of order" {
   expect mistake_in(heading + "09:00,1,1,1\n{each("09:30", "09:00", "08:45")},1,1,1")
     == "row 3: the next quarter hour is 09:15"

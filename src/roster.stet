@@ -1,9 +1,10 @@
 // The roster file, which has a row for each shift and a row for each break.
 import unicode
 import ./agent { Agent, Break, Kind }
-import ./clock { Quarter, Span, TimeOfDay, quarters_per_day }
+import ./clock { Span, first_at }
 import ./language { Language, Languages }
 import ./spreadsheet { Edit, Mistake, Row }
+import ./window { Asked }
 
 const columns: [Str] = ["agent", "activity", "from", "to", "languages", "window_from", "window_to"]
 
@@ -44,9 +45,9 @@ pub fn parse(text: Str, hours: Span) -> Roster {
 
   for row in rows {
     if is_shift(row) { continue }
-    pause = read_break(row, hours)
     name = read_name(row)
     owner = positions.get(unicode.name_key(name)) else fail row.mistake("{name} has no shift")
+    pause = read_break(row, agents[owner].shift, hours)
     break_rows.push(BreakRow { number: row.number, owner, index: agents[owner].breaks.size })
     agents[owner].add_break(pause) catch reason {
       fail row.mistake("{name}'s {pause.kind.name} is {reason.text()}")
@@ -64,11 +65,15 @@ fn read_shift(row: Row, hours: Span) -> Agent {
   Agent.new(read_name(row), read_languages(row), read_time(row, hours))
 }
 
-fn read_break(row: Row, hours: Span) -> Break {
+fn read_break(row: Row, shift: Span, hours: Span) -> Break {
   kind = Kind.from_name(row.cell("activity").lower_ascii())
     else fail row.mistake("activity must be shift, meal, prayer, coaching or rest")
-  window: Span? = if has_window(row) { read_window(row, hours) } else { none }
-  Break { kind, time: read_time(row, hours), window }
+  time = read_time(row, hours)
+  if not has_window(row) { return Break { kind, time } }
+
+  asked = Asked { from: row.reading("window_from"), to: row.reading("window_to") }
+  if asked.is_backward(shift, hours) { fail row.mistake("window_to must be after window_from") }
+  Break { kind, time, window: asked.around(time.start, hours) }
 }
 
 // Arabic names often come with invisible direction marks, which mustn't make one person into two.
@@ -108,19 +113,4 @@ fn read_time(row: Row, hours: Span) -> Span {
 
 fn has_window(row: Row) -> Bool {
   not (row.cell("window_from").is_empty() and row.cell("window_to").is_empty())
-}
-
-// A window may open before the day does, or close after it. But one that leaves the day and comes
-// round into it again has most likely been written backward, and would protect nothing.
-fn read_window(row: Row, hours: Span) -> Span {
-  start = first_at(row.time("window_from"), hours.start)
-  end = first_at(row.time("window_to"), start + 1)
-  if end <= hours.start + quarters_per_day { return Span { start, end } }
-  if start < hours.end { fail row.mistake("window_to must be after window_from") }
-  Span { start: hours.start, end: end - quarters_per_day }
-}
-
-// Returns the first quarter, from `earliest` on, at which the clock shows that time.
-fn first_at(time: TimeOfDay, earliest: Size) -> Size {
-  earliest + (time - earliest).floor_mod(quarters_per_day)
 }

@@ -1,3 +1,5 @@
+import ./clock { TimeOfDay }
+
 const heading = "agent,activity,from,to,languages,window_from,window_to\n"
 const shift = "Mona,shift,09:00,17:00,Arabic French,,\n"
 const day = Span { start: 32, end: 80 }  // 08:00-20:00
@@ -43,6 +45,35 @@ test "a window can reach outside the day, but can't be backward or half given" {
     .starts_with("row 3: window_to must be a time")
 }
 
+test "a window that would protect nothing is refused, even if it starts where the day does" {
+  window = each("12:00,12:00", "15:00,13:00")
+  rows = "Mona,shift,12:00,14:00,Arabic,,\nMona,meal,12:00,12:30,,{window}"
+  expect parse(heading + rows, Span { start: 48, end: 56 }) fails Mistake {
+    message: "row 3: window_to must be after window_from",
+  }
+}
+
+test "a window can reach past the end of a 24-hour day" {
+  rows = "Omar,shift,{each("16:00", "00:00")},24:00,Arabic,,\nOmar,prayer,23:30,23:45,,23:00,00:30"
+  omar = parse(heading + rows, Span { start: 0, end: 96 }).agents[0]
+  expect omar.breaks[0].window == Span { start: 92, end: 98 }
+}
+
+test "on any day, a break can be moved just within the window that was written" {
+  opens = each(0, 48, 88, 95)
+  hours = Span { start: opens, end: opens + each(8, 48, 96) }
+  start = each(hours.start, hours.start + 3, hours.end - 1)
+  rows = "A,shift,{hours.text().replace("-", ",")},French,,\n"
+    + "A,rest,{clock.label(start)},{clock.label(start + 1)},,"
+  for (before, after) in [(0, 1), (2, 5), (47, 1), (0, 48), (20, 28)] {
+    (from, to) = ((start + 96 - before) % 96, (start + after) % 96)
+    owner = parse(heading + rows + "{clock.label(from)},{clock.label(to)}", hours).agents[0]
+    for moved in hours.start..hours.end {
+      expect (owner.move_refusal(0, moved) is none) == (start - before <= moved < start + after)
+    }
+  }
+}
+
 test "a break that breaks a rule is refused" {
   (row, message) = each(
     ("Mona,meal,16:45,17:15,,,", "Mona's meal is outside the shift"),
@@ -78,17 +109,28 @@ expect mistake_in(shift + "Mona,meal,12:00,12:30,,,\nMona,rest,12:15,12:30,,,")
 
 expect mistake_in("") == "there are no shifts"
 
+// Times that are drawn at random hardly ever load, so half of the runs put them in order.
 test "any times are either read as written or refused" (
   opens: TimeOfDay,
   last: TimeOfDay,
   times: [TimeOfDay; 6],
+  is_in_order: Bool,
 ) {
-  cells = times.map(time => clock.label(time))
+  rising = times.map(time => opens + time % (last + 2)).sorted()
+  cells =
+    [0, 5, 2, 3, 1, 4].map(at => clock.label(if is_in_order { rising[at] } else { times[at] }))
   rows =
     "A,shift,{cells[0]},{cells[1]},French,,\nA,meal,{cells[2]},{cells[3]},,{cells[4]},{cells[5]}"
-  roster = parse(heading + rows, Span { start: opens, end: opens + last + 1 }) catch _ { return }
+  roster = parse(heading + rows, Span { start: opens, end: opens + last + 1 }) catch _ {
+    expect not (is_in_order and rising[2] < rising[3] and cells[4] != cells[5])
+    return
+  }
+
   expect roster.agents[0].shift.text() == "{cells[0]}-{cells[1]}"
   expect roster.agents[0].breaks[0].time.text() == "{cells[2]}-{cells[3]}"
+  window = roster.agents[0].breaks[0].window else panic("it was given a window")
+  expect clock.label(window.end) == cells[5]
+  expect clock.label(window.start) == cells[4] or (window.start == opens and not is_in_order)
 }
 
 test "a move changes two cells, and the rest of the file is kept" {

@@ -1,7 +1,7 @@
 // Reads and changes the CSV files that the team leader keeps in a spreadsheet.
 import csv
 import unicode
-import ./clock { TimeOfDay }
+import ./clock { Reading, TimeOfDay, quarters_per_day }
 
 // A mistake in a file. The message says which row it's in.
 pub data Mistake { message: Text }
@@ -46,7 +46,9 @@ pub fn Row.mistake(self, message: Str) -> Mistake {
   Mistake { message: "row {@number}: {message}" }
 }
 
-pub fn Row.time(self, column: Str) -> TimeOfDay {
+pub fn Row.time(self, column: Str) -> TimeOfDay { @reading(column) % quarters_per_day }
+
+pub fn Row.reading(self, column: Str) -> Reading {
   clock.parse(@cell(column))
     else fail @mistake("{column} must be a time on a quarter hour, such as 09:15")
 }
