@@ -42,7 +42,8 @@
   stays at the end where the roster has it.
 - Names that differ only in case, spacing or invisible marks are the same agent.
 - A file with a mistake is refused whole, with the row of the first one. At the start, that exits
-  with 1, and at `r` it leaves the day as it was.
+  with 1, and at `r` it leaves the day as it was. Where a file stops being CSV, the line is given
+  and nothing below it is read, so a break above it isn't checked against a shift below it.
 - A save that fails is shown, and tried again every 5 seconds. If it still fails at the end, the
   roster with its moves is printed, and the exit code is 1.
 - If something else has changed the roster, `r` takes that version, and drops the unsaved moves and

@@ -14,12 +14,13 @@ pub fn Needs.at(self, quarter: Quarter) -> Need {
 
 // A quarter hour that's left out is a mistake, since taking it as 0 would hide its shortages.
 pub fn parse(text: Str) -> Needs {
-  rows = spreadsheet.rows(text, ["time", "arabic", "english", "french"])
-  first = rows.first() else fail Mistake { message: "there are no quarter hours" }
+  sheet = spreadsheet.read(text, ["time", "arabic", "english", "french"])
+  first = sheet.rows.first()
+    else fail sheet.damage else Mistake { message: "there are no quarter hours" }
   start = first.time("time")
 
   var by_quarter = List<Need>()
-  for index, row in rows {
+  for index, row in sheet.rows {
     if index >= quarters_per_day { fail row.mistake("the day is already 24 hours long") }
     if row.time("time") != (start + index) % quarters_per_day {
       fail row.mistake("the next quarter hour is {clock.label(start + index)}")
@@ -32,6 +33,7 @@ pub fn parse(text: Str) -> Needs {
     })
   }
 
+  if sheet.damage is some(mistake) { fail mistake }
   Needs { hours: Span { start, end: start + by_quarter.size }, by_quarter }
 }
 

@@ -46,3 +46,5 @@ expect mistake_in(heading + "9:10,1,1,1")
 expect mistake_in(heading) == "there are no quarter hours"
 expect mistake_in("time,arabic,english\n09:00,1,1") == "there's no french column"
 expect mistake_in(heading + "09:00,1,1").contains("line 2")
+expect mistake_in(heading + "09:00,1,1,1\n09:15,1,1").contains("line 3")
+expect mistake_in(heading + "09:00,x,1,1\n09:15,1,1").starts_with("row 2: arabic must be")

@@ -30,32 +30,59 @@ pub fn Roster.text_with(self, moved: [Agent]) -> Text {
 
 // `hours` is the day that's being planned, which settles the day that each time falls on.
 pub fn parse(text: Str, hours: Span) -> Roster {
-  rows = spreadsheet.rows(text, columns)
-  var agents = List<Agent>(), positions = Map<Text, Size>(), break_rows = List<BreakRow>()
-
-  // The shifts are read first, so that the rows can be in any order.
-  for row in rows {
-    if not is_shift(row) { continue }
-    added = read_shift(row, hours)
-    key = unicode.name_key(added.name)
-    if positions.has(key) { fail row.mistake("{added.name} already has a shift") }
-    positions[key] = agents.size
-    agents.push(added)
-  }
-
-  for row in rows {
-    if is_shift(row) { continue }
+  sheet = spreadsheet.read(text, columns)
+  var team = Team.of(sheet.rows, hours), break_rows = List<BreakRow>()
+  for row in sheet.rows {
     name = read_name(row)
-    owner = positions.get(unicode.name_key(name)) else fail row.mistake("{name} has no shift")
-    pause = read_break(row, agents[owner].shift, hours)
-    break_rows.push(BreakRow { number: row.number, owner, index: agents[owner].breaks.size })
-    agents[owner].add_break(pause) catch reason {
+    owner = team.owners.get(unicode.name_key(name))
+    if is_shift(row) {
+      _ = read_shift(row, hours)
+      if owner?.row_number != row.number { fail row.mistake("{name} already has a shift") }
+      continue
+    }
+
+    pause = read_break(row, owner?.shift, hours)
+    position = owner?.position else {
+      if sheet.damage is not none { continue }  // The shift may be beyond the damage.
+      fail row.mistake("{name} has no shift")
+    }
+
+    edit agent = team.agents[position]
+    break_rows.push(BreakRow { number: row.number, owner: position, index: agent.breaks.size })
+    agent.add_break(pause) catch reason {
       fail row.mistake("{name}'s {pause.kind.name} is {reason.text()}")
     }
   }
 
-  if agents.is_empty() { fail Mistake { message: "there are no shifts" } }
-  Roster { agents, source: text, break_rows }
+  if sheet.damage is some(mistake) { fail mistake }
+  if team.agents.is_empty() { fail Mistake { message: "there are no shifts" } }
+  Roster { agents: team.agents, source: text, break_rows }
+}
+
+// The agents, and each one's first shift row by the key of their name.
+data Team { agents: List<Agent> = [], owners: Map<Text, Owner> = Map() }
+
+// `shift` is none if its times have a mistake.
+data Owner { position: Size, row_number: Size, shift: Span? }
+
+// The shifts are found first, so that the rows can be in any order. One with a mistake is refused
+// when its row's turn comes, and until then a stand-in holds its breaks, to check those above it.
+fn Team.of(rows: [Row], hours: Span) -> Team {
+  var team = Team {}
+  for row in rows {
+    if not is_shift(row) { continue }
+    name = read_name(row) catch _ { continue }
+    key = unicode.name_key(name)
+    if team.owners.has(key) { continue }
+
+    shift: Span? = read_time(row, hours) catch _ { none }
+    team.owners[key] = Owner { position: team.agents.size, row_number: row.number, shift }
+    team.agents.push(read_shift(row, hours) catch _ {
+      Agent.new(name, language.no_languages, shift else hours)
+    })
+  }
+
+  team
 }
 
 fn is_shift(row: Row) -> Bool { row.cell("activity").equals_no_case_ascii("shift") }
@@ -65,14 +92,17 @@ fn read_shift(row: Row, hours: Span) -> Agent {
   Agent.new(read_name(row), read_languages(row), read_time(row, hours))
 }
 
-fn read_break(row: Row, shift: Span, hours: Span) -> Break {
+fn read_break(row: Row, shift: Span?, hours: Span) -> Break {
   kind = Kind.from_name(row.cell("activity").lower_ascii())
     else fail row.mistake("activity must be shift, meal, prayer, coaching or rest")
   time = read_time(row, hours)
   if not has_window(row) { return Break { kind, time } }
 
   asked = Asked { from: row.reading("window_from"), to: row.reading("window_to") }
-  if asked.is_backward(shift, hours) { fail row.mistake("window_to must be after window_from") }
+  if asked.is_backward(shift else time, hours) {
+    fail row.mistake("window_to must be after window_from")
+  }
+
   Break { kind, time, window: asked.around(time.start, hours) }
 }
 

@@ -107,6 +107,50 @@ test "so is a shift" {
 expect mistake_in(shift + "Mona,meal,12:00,12:30,,,\nMona,rest,12:15,12:30,,,")
   == "row 4: Mona's rest is over the meal at 12:00-12:30"
 
+const bad_rows: [Str] = [
+  "Mona,meal,16:45,17:15,,,",
+  "Mona,nap,12:00,12:30,,,",
+  "Mona,prayer,14:00,14:15,,15:00,13:00",
+  "Muna,meal,12:00,12:30,,,",
+  "Mona,shift,09:00,10:00,English,,",
+  "Omar,shift,07:45,12:00,Arabic,,",
+  "Sara,shift,09:00,12:00,German,,",
+  ",shift,09:00,12:00,Arabic,,",
+]
+
+test "of two mistakes, the first is reported" {
+  (first, second) = (each(bad_rows), each(bad_rows))
+  expect mistake_in(shift + first).starts_with("row 3: ")
+  expect mistake_in("{shift}{first}\n{second}") == mistake_in(shift + first)
+}
+
+test "a break's own mistake comes before one in its shift, or in the CSV" {
+  below = each("Mona,shift,9:10,17:00,Arabic,,", "Mona,shift,09:00,17:00,German,,", "Mona", "\"")
+  expect mistake_in("Mona,nap,12:00,12:30,,,\n{below}").starts_with("row 2: activity must be")
+}
+
+test "breaks are checked against as much of a bad shift as can be read" {
+  meal = "Mona,meal,08:00,08:30,,,\n"
+  expect mistake_in(meal + "Mona,shift,09:00,17:00,German,,")
+    == "row 2: Mona's meal is outside the shift"
+  expect mistake_in(meal + meal + "Mona,shift,9:10,17:00,Arabic,,")
+    == "row 3: Mona's meal is over the meal at 08:00-08:30"
+}
+
+test "a good break isn't blamed for its shift's mistake" {
+  (below, message) = each(
+    ("Mona,shift,9:10,17:00,Arabic,,", "row 3: from must be"),
+    ("Mona,shift,09:00,17:00,German,,", "row 3: languages must be"),
+    ("Mona,shift,09:00,17:00,Arabic,French,,", "line 3"),
+  )
+  expect mistake_in("Mona,meal,12:00,12:30,,,\n{below}").contains(message)
+}
+
+test "the rows above damage aren't loaded as if they were all" {
+  expect mistake_in(shift + each("Mona,meal,12:00", "\"Mona,meal,12:00,12:30,,,"))
+    .contains("line 3")
+}
+
 expect mistake_in("") == "there are no shifts"
 
 // Times that are drawn at random hardly ever load, so half of the runs put them in order.

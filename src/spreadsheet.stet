@@ -9,10 +9,13 @@ pub data Mistake { message: Text }
 // `number` is the one that a spreadsheet shows beside the row.
 pub type Row { pub readonly number: Size, cells: Map<Text, Text> }
 
-// Returns the rows that aren't blank. The headings must include `columns`, in any order and in
-// either case.
-pub fn rows(text: Str, columns: [Str]) -> List<Row> {
-  var found = List<Row>()
+// `rows` are those that aren't blank, up to any `damage`, which is where the text stops being CSV.
+// That's only the first mistake if the rows have none, so it's left for the caller to report.
+pub data Sheet { rows: List<Row>, damage: Mistake? = none }
+
+// The headings must include `columns`, in any order and in either case.
+pub fn read(text: Str, columns: [Str]) -> Sheet {
+  var rows = List<Row>()
   {
     var reader = open(text)
     for column in columns {
@@ -23,13 +26,13 @@ pub fn rows(text: Str, columns: [Str]) -> List<Row> {
       if reader.row.all(cell => cell.is_blank()) { continue }
       var cells = Map<Text, Text>()
       for index, name in reader.names { cells[name] = unicode.trim(reader.row[index]) }
-      found.push(Row { number: reader.row_number, cells })
+      rows.push(Row { number: reader.row_number, cells })
     }
   } catch csv.ParseError(e) {
-    fail Mistake { message: "{e}" }
+    return Sheet { rows, damage: Mistake { message: "{e}" } }
   }
 
-  found
+  Sheet { rows }
 }
 
 fn open(text: Str) -> csv.Reader {
@@ -39,7 +42,7 @@ fn open(text: Str) -> csv.Reader {
 }
 
 pub fn Row.cell(self, column: Str) -> Str {
-  @cells.get(column) else panic("the column was among those that `rows` required")
+  @cells.get(column) else panic("the column was among those that `read` required")
 }
 
 pub fn Row.mistake(self, message: Str) -> Mistake {
@@ -55,12 +58,13 @@ pub fn Row.reading(self, column: Str) -> Reading {
 
 pub data Edit { row_number: Size, column: Str, value: Text }
 
-// Changes some cells of a text that `rows` has read, and leaves the rest of it byte for byte.
+// Changes some cells of a text that `read` found no damage in, and leaves the rest of it byte for
+// byte.
 pub fn with_edits(text: Str, edits: [Edit]) -> Text {
   {
     names = open(text).names
     changes = edits.map(each => {
-      column = names.find(each.column) else panic("the column was among those that `rows` required")
+      column = names.find(each.column) else panic("the column was among those that `read` required")
       csv.Change.set(each.row_number, column, each.value)
     })
 
