@@ -151,6 +151,7 @@ pub fn Plan.move_break(edit self, agent: Size, index: Size, start: Quarter) {
 
   claim succeeds == has_room((old @agents)[agent], index, start)
   claim if fails { self == old self }
+  claim if succeeds { is_moved((old @agents)[agent], @agents[agent], index, start) }
   claim if succeeds { @agents[agent].breaks[index].time.start == start }
   claim keeps_breaks((old @agents)[agent], @agents[agent])
   claim @needs == old @needs and @agents.size == old @agents.size
@@ -158,6 +159,24 @@ pub fn Plan.move_break(edit self, agent: Size, index: Size, start: Quarter) {
 
   @agents[agent].move_break(index, start)
   @assignments = assign_day(@needs, @agents)
+}
+
+// That break starts then and is as long as it was, and nothing else about the agent has changed.
+pub spec fn is_moved(before: Agent, after: Agent, index: Int, start: Int) -> Bool {
+  after.name == before.name
+    and after.speaks == before.speaks
+    and after.shift == before.shift
+    and after.breaks.size == before.breaks.size
+    and every i, pause in after.breaks {
+      if i == index {
+        pause.time.start == start
+          and pause.time.end == start + before.breaks[i].time.end - before.breaks[i].time.start
+          and pause.kind == before.breaks[i].kind
+          and pause.window == before.breaks[i].window
+      } else {
+        pause == before.breaks[i]
+      }
+    }
 }
 
 // The agent has the same shift, and every break has the same length and the same window.

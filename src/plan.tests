@@ -42,3 +42,10 @@ test "an agent goes back to their line after a break" {
   )
   expect plan.lanes() == ["FrF"]
 }
+
+test "a move leaves the agent's languages and other breaks alone" {
+  before = office.plan_from(office.roster_csv + "Mona,rest,13:00,13:15,,,,", office.needs_csv)
+  var plan = copy before
+  plan.move_break(0, 0, 54)
+  expect plan.lanes()[0] == "FFFFrFmm" and plan.agents[0].speaks == before.agents[0].speaks
+}
