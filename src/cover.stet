@@ -83,11 +83,11 @@ pub fn assign(speaks: [Languages], need: Need, previous: [Language?]) -> List<La
   claim is_best(speaks, need, result)
 
   // No line that's needed goes unanswered while one of its speakers shares another with a
-  // colleague.
+  // colleague, or is on one that needs nobody.
   claim every i in 0..result.size {
     every dead: Language {
       if result[i] is some(line) and speaks[i].at(dead) and need.at(dead) > 0 {
-        on_line(result, dead) > 0 or on_line(result, line) == 1
+        on_line(result, dead) > 0 or (on_line(result, line) == 1 and need.at(line) > 0)
       }
     }
   }

@@ -15,10 +15,12 @@ pub type Plan {
 }
   claim is_covered(@needs, @agents, @assignments) and @assignments.size == @needs.by_quarter.size
 
-// The quarter hours from the start of the day each have a best assignment.
+// The quarter hours from the start of the day each have an assignment that keeps every rule.
 spec fn is_covered(needs: Needs, agents: [Agent], assignments: [Assignment]) -> Bool {
   assignments.size <= needs.by_quarter.size and every at in 0..assignments.size {
     is_best(agents, needs.hours.start + at, needs.by_quarter[at], assignments[at])
+      and leaves_nobody_idle(agents, needs.hours.start + at, assignments[at])
+      and answers_every_line(agents, needs.hours.start + at, needs.by_quarter[at], assignments[at])
   }
 }
 
@@ -33,6 +35,29 @@ spec fn is_best(agents: [Agent], quarter: Int, need: Need, lines: [Language?]) -
   is_allowed(agents, quarter, lines) and every other: List<Language?> {
     if is_allowed(agents, quarter, other) {
       cover.total_unmet(need, lines) <= cover.total_unmet(need, other)
+    }
+  }
+}
+
+// Everyone who's free then, and has a language, is on a line.
+spec fn leaves_nobody_idle(agents: [Agent], quarter: Int, lines: [Language?]) -> Bool {
+  lines.size == agents.size and every i in 0..agents.size {
+    if is_free(agents[i], quarter) and agents[i].speaks != language.no_languages {
+      lines[i] is not none
+    }
+  }
+}
+
+// If a line is needed and has nobody, each free agent who speaks it is alone on another that is.
+spec fn answers_every_line(agents: [Agent], quarter: Int, need: Need, lines: [Language?]) -> Bool {
+  lines.size == agents.size and every i in 0..agents.size {
+    every dead: Language {
+      if need.at(dead) > 0
+          and cover.on_line(lines, dead) == 0
+          and is_free(agents[i], quarter)
+          and agents[i].speaks.at(dead) {
+        lines[i] is some(line) and cover.on_line(lines, line) == 1 and need.at(line) > 0
+      }
     }
   }
 }
@@ -66,6 +91,8 @@ fn assign_quarter(
   previous: [Language?],
 ) -> Assignment {
   claim is_best(agents, quarter, need, result)
+  claim leaves_nobody_idle(agents, quarter, result)
+  claim answers_every_line(agents, quarter, need, result)
 
   cover.assign(speakers(agents, quarter), need, previous)
 }
@@ -86,6 +113,8 @@ pub fn Plan.lines_at(self, quarter: Quarter) -> [Language?] {
   require @hours().has(quarter)
 
   claim is_allowed(@agents, quarter, result)
+  claim leaves_nobody_idle(@agents, quarter, result)
+  claim answers_every_line(@agents, quarter, @needs.at(quarter), result)
 
   @assignments[quarter - @hours().start]
 }
@@ -96,6 +125,11 @@ pub fn Plan.coverage(self, quarter: Quarter) -> Coverage {
   // No shortage is hidden: a line's is what it needs, less the agents on it.
   claim every line: Language {
     result.shortage(line) == cover.unmet(@needs.at(quarter), @lines_at(quarter), line)
+  }
+
+  claim result.need == @needs.at(quarter)
+  claim every line: Language {
+    result.staffed.at(line) == cover.on_line(@lines_at(quarter), line)
   }
 
   // No assignment of the agents who are available leaves less in all.
@@ -139,6 +173,17 @@ pub fn Plan.activity(self, agent: Size, quarter: Quarter) -> Activity {
 
   claim every line: Language {
     (result == :calls(line)) == (@lines_at(quarter)[agent] == line)
+  }
+
+  // A break is shown for just as long as it lasts, and the rest of the shift is calls.
+  spec owner = @agents[agent]
+  claim every index, pause in owner.breaks {
+    (result == :away(index)) == (pause.time.start <= quarter < pause.time.end)
+  }
+
+  claim if owner.speaks != language.no_languages {
+    (result is :calls(_)) == is_free(owner, quarter)
+      and (result is :off) == (quarter < owner.shift.start or owner.shift.end <= quarter)
   }
 
   if @lines_at(quarter)[agent] is some(line) { return :calls(line) }
