@@ -35,6 +35,34 @@ pub spec fn is_best(speaks: [Languages], need: Need, lines: [Language?]) -> Bool
   }
 }
 
+pub spec fn speaks_any(speaks: Languages, group: Languages) -> Bool {
+  (speaks.arabic and group.arabic)
+    or (speaks.english and group.english)
+    or (speaks.french and group.french)
+}
+
+// How many more agents these lines need than there are who speak any of them.
+pub spec fn lack(speaks: [Languages], need: Need, group: Languages) -> Int {
+  (if group.arabic { Int(need.arabic) } else { 0 })
+    + (if group.english { Int(need.english) } else { 0 })
+    + (if group.french { Int(need.french) } else { 0 })
+    - speaks.count(each => speaks_any(each, group))
+}
+
+// The most that any group of lines lacks. It's what a best assignment leaves unmet (Hall's
+// theorem), and so shows that this depends only on who's available.
+pub spec fn least_unmet(speaks: [Languages], need: Need) -> Int {
+  opaque
+  var most = 0
+  most = max(most, lack(speaks, need, Languages { arabic: true, english: false, french: false }))
+  most = max(most, lack(speaks, need, Languages { arabic: false, english: true, french: false }))
+  most = max(most, lack(speaks, need, Languages { arabic: false, english: false, french: true }))
+  most = max(most, lack(speaks, need, Languages { arabic: true, english: true, french: false }))
+  most = max(most, lack(speaks, need, Languages { arabic: true, english: false, french: true }))
+  most = max(most, lack(speaks, need, Languages { arabic: false, english: true, french: true }))
+  max(most, lack(speaks, need, Languages { arabic: true, english: true, french: true }))
+}
+
 // What each line needs, and what it has.
 pub data Coverage { need: Need, staffed: PerLine<Size> }
 
@@ -81,6 +109,7 @@ pub fn assign(speaks: [Languages], need: Need, previous: [Language?]) -> List<La
 
   claim is_complete(speaks, result)
   claim is_best(speaks, need, result)
+  claim total_unmet(need, result) == least_unmet(speaks, need)
 
   // No line that's needed goes unanswered while one of its speakers shares another with a
   // colleague, or is on one that needs nobody.
@@ -216,6 +245,7 @@ proof fn settled_is_best(speaks: [Languages], need: Need, lines: [Language?]) {
   }
 
   claim is_best(speaks, need, lines)
+  claim total_unmet(need, lines) == least_unmet(speaks, need)
 
   tight = Languages {
     arabic: is_tight(speaks, need, lines, :arabic),
@@ -227,6 +257,45 @@ proof fn settled_is_best(speaks: [Languages], need: Need, lines: [Language?]) {
     if is_possible(speaks, other) { total_unmet(need, lines) <= total_unmet(need, other) }
   } by {
     no_more_on(tight, lines, other)
+  }
+
+  prove every group: Languages { lack(speaks, need, group) <= total_unmet(need, lines) } by {
+    only_speakers_on(group, speaks, lines)
+  }
+
+  all_speakers_on(tight, speaks, lines)
+  prove lack(speaks, need, tight) == total_unmet(need, lines)
+  most_lacking(speaks, need, tight)
+}
+
+proof fn most_lacking(speaks: [Languages], need: Need, worst: Languages) {
+  require every group: Languages { lack(speaks, need, group) <= lack(speaks, need, worst) }
+
+  claim least_unmet(speaks, need) == lack(speaks, need, worst)
+
+  prove lack(speaks, need, language.no_languages) == 0
+}
+
+proof fn only_speakers_on(group: Languages, speaks: [Languages], lines: [Language?]) {
+  require is_possible(speaks, lines)
+
+  claim on_lines(lines, group) <= speaks.count(each => speaks_any(each, group))
+
+  if lines.size > 0 {
+    only_speakers_on(group, speaks[..lines.size - 1], lines[..lines.size - 1])
+  }
+}
+
+proof fn all_speakers_on(group: Languages, speaks: [Languages], lines: [Language?]) {
+  require lines.size == speaks.size
+  require every i in 0..lines.size {
+    if speaks_any(speaks[i], group) { is_among(lines[i], group) }
+  }
+
+  claim speaks.count(each => speaks_any(each, group)) <= on_lines(lines, group)
+
+  if lines.size > 0 {
+    all_speakers_on(group, speaks[..lines.size - 1], lines[..lines.size - 1])
   }
 }
 

@@ -19,6 +19,8 @@ pub type Plan {
 spec fn is_covered(needs: Needs, agents: [Agent], assignments: [Assignment]) -> Bool {
   assignments.size <= needs.by_quarter.size and every at in 0..assignments.size {
     is_best(agents, needs.hours.start + at, needs.by_quarter[at], assignments[at])
+      and cover.total_unmet(needs.by_quarter[at], assignments[at])
+        == least_unmet(needs, agents, needs.hours.start + at)
       and leaves_nobody_idle(agents, needs.hours.start + at, assignments[at])
       and answers_every_line(agents, needs.hours.start + at, needs.by_quarter[at], assignments[at])
   }
@@ -37,6 +39,21 @@ spec fn is_best(agents: [Agent], quarter: Int, need: Need, lines: [Language?]) -
       cover.total_unmet(need, lines) <= cover.total_unmet(need, other)
     }
   }
+}
+
+// The lines that each agent can answer then, which are none for someone who's away.
+pub spec fn on_duty(agents: [Agent], quarter: Int) -> [Languages] {
+  agents.map(each => if is_free(each, quarter) { each.speaks } else { language.no_languages })
+}
+
+// The shortage that no assignment could fill then.
+pub spec fn least_unmet(needs: Needs, agents: [Agent], quarter: Int) -> Int {
+  need = needs.by_quarter.get(quarter - needs.hours.start) else return 0
+  cover.least_unmet(on_duty(agents, quarter), need)
+}
+
+pub spec fn least_unmet_all_day(needs: Needs, agents: [Agent]) -> Int {
+  range_list(needs.hours.start, needs.hours.end).sum(quarter => least_unmet(needs, agents, quarter))
 }
 
 // Everyone who's free then, and has a language, is on a line.
@@ -91,6 +108,7 @@ fn assign_quarter(
   previous: [Language?],
 ) -> Assignment {
   claim is_best(agents, quarter, need, result)
+  claim cover.total_unmet(need, result) == cover.least_unmet(on_duty(agents, quarter), need)
   claim leaves_nobody_idle(agents, quarter, result)
   claim answers_every_line(agents, quarter, need, result)
 
@@ -99,6 +117,7 @@ fn assign_quarter(
 
 // Returns the lines that each agent can answer in that quarter hour.
 fn speakers(agents: [Agent], quarter: Quarter) -> List<Languages> {
+  claim result == on_duty(agents, quarter)
   claim result.size == agents.size
   claim every i in 0..agents.size {
     result[i] == if is_free(agents[i], quarter) { agents[i].speaks } else { language.no_languages }
@@ -133,6 +152,7 @@ pub fn Plan.coverage(self, quarter: Quarter) -> Coverage {
   }
 
   // No assignment of the agents who are available leaves less in all.
+  claim result.total_shortage() == least_unmet(@needs, @agents, quarter)
   claim every other: List<Language?> {
     if is_allowed(@agents, quarter, other) {
       result.total_shortage() <= cover.total_unmet(@needs.at(quarter), other)
@@ -144,8 +164,24 @@ pub fn Plan.coverage(self, quarter: Quarter) -> Coverage {
 
 // Returns the day's shortage, in which one agent missing for a quarter hour counts as 1.
 pub fn Plan.total_shortage(self) -> Int {
+  // It's the sum of each quarter hour's, and is only 0 if every line is covered all day.
+  claim result == least_unmet_all_day(@needs, @agents)
+  claim (result == 0) == every quarter in @hours().start..@hours().end {
+    cover.total_unmet(@needs.at(quarter), @lines_at(quarter)) == 0
+  }
+
   var total = 0
-  for quarter in @hours().start..@hours().end { total += @coverage(quarter).total_shortage() }
+  for quarter in @hours().start..@hours().end {
+    invariant total
+      == range_list(@hours().start, quarter).sum(each => least_unmet(@needs, @agents, each))
+    invariant total >= 0
+      and (total == 0) == every each in @hours().start..quarter {
+        cover.total_unmet(@needs.at(each), @lines_at(each)) == 0
+      }
+
+    total += @coverage(quarter).total_shortage()
+  }
+
   total
 }
 

@@ -49,3 +49,11 @@ test "a move leaves the agent's languages and other breaks alone" {
   plan.move_break(0, 0, 54)
   expect plan.lanes()[0] == "FFFFrFmm" and plan.agents[0].speaks == before.agents[0].speaks
 }
+
+test "the day's shortage counts its first and last quarter hours, and the largest needs" {
+  plan = office.plan_from(
+    "agent,activity,from,to,languages,window_from,window_to\nMona,shift,00:00,00:15,Arabic,,",
+    "time,arabic,english,french\n23:45,1,0,0\n00:00,1,0,0\n00:15,0,4294967295,4294967295",
+  )
+  expect plan.total_shortage() == 1 + 2 * 4294967295
+}

@@ -120,6 +120,9 @@ def check_sheet(sheet, roster, needs):
             for quarter in quarters(start, end):
                 shown[quarter][line] = int(count)
 
+    minutes = 15 * sum(sum(short.values()) for short in shown)
+    assert summary.startswith(f"Short by {minutes} agent-minutes\n")
+
     for quarter, need in enumerate(needs):
         assert shown[quarter] == {line: max(need[line] - staffed[quarter][line], 0) for line in LINES}
 
