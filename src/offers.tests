@@ -11,8 +11,8 @@ test "a protected break is only offered times inside its window" {
   expect summary(for_break(small_plan(), 2, 0)) == "13:15 0, 12:45 1"
 }
 
-test "the offers are just the moves that succeed, and each does what it says" (drawn: SmallDay) {
-  day = drawn.plan()
+// Tries every move of every break, and plans the whole day again for each.
+fn expect_true_offers(day: Plan) {
   for lane, owner in day.agents {
     for index, pause in owner.breaks {
       var tried = List<Offer>()
@@ -28,4 +28,26 @@ test "the offers are just the moves that succeed, and each does what it says" (d
       expect offers.map(offer => offer.change).is_sorted()
     }
   }
+}
+
+test "the offers are just the moves that succeed, and each does what it says" (drawn: SmallDay) {
+  expect_true_offers(drawn.plan())
+}
+
+test "that holds on a day of 24 hours too, whenever it starts" {
+  opens = each(0, 25, 95)
+  at = [0, 3, 5, 40, 90, 93, 94, 96, 98].map(after => clock.label(opens + after))
+  var needs = "time,arabic,english,french\n"
+  for after in 0..96 {
+    needs.add("{clock.label(opens + after)},{after % 3},{after % 2},{after % 5 / 3}\n")
+  }
+
+  roster = """
+    agent,activity,from,to,languages,window_from,window_to
+    Mona,shift,{at[0]},{at[7]},Arabic French,,
+    Mona,meal,{at[1]},{at[2]},,,
+    Mona,prayer,{at[5]},{at[6]},,{at[4]},{at[8]}
+    Sara,shift,{at[3]},{at[7]},Arabic English,,
+    """
+  expect_true_offers(office.plan_from(roster, needs))
 }

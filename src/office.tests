@@ -1,7 +1,7 @@
 // A small office for the tests. Mona's meal leaves it an agent short, though she could take it at
 // 13:15, when Arabic is quiet enough for Karim to cover for her.
-import ./agent { Agent, Break }
-import ./clock { Span }
+import ./agent { Agent, Break, Kind }
+import ./clock { Span, TimeOfDay }
 import ./language { Languages, Need }
 import ./needs { Needs }
 import ./plan { Plan }
@@ -38,22 +38,25 @@ pub fn plan_from(roster_text: Str, needs_text: Str) -> Plan {
 
 pub fn small_plan() -> Plan { plan_from(roster_csv, needs_csv) }
 
-const quarters = 8
+const most_quarters = 12
 
-pub type Start = Int where 0 <= it < quarters
+pub type Start = Int where 0 <= it < most_quarters
 pub type Length = Int where 1 <= it <= 3
 pub type Few = u32 where it <= 2
-pub data Pause { start: Start, length: Length, is_protected: Bool }
-pub data Member { speaks: Languages, arrives: Few, pauses: [Pause; 3] }
+pub data Pause { kind: Kind, start: Start, length: Length, is_protected: Bool }
+pub data Member { speaks: Languages, arrives: Few, leaves_early: Few, pauses: [Pause; 3] }
 
 // The breaks that don't fit are left out.
-fn agent_from(member: Member) -> Agent {
-  var made = Agent.new("", member.speaks, Span { start: Int(member.arrives), end: quarters })
+fn agent_from(member: Member, name: Str, hours: Span) -> Agent {
+  start = min(hours.start + member.arrives, hours.end - 1)
+  shift = Span { start, end: max(hours.end - member.leaves_early, start + 1) }
+  var made = Agent.new(name, member.speaks, shift)
   for pause in member.pauses {
-    time = Span { start: pause.start, end: pause.start + pause.length }
-    window = Span { start: max(time.start - 2, 0), end: time.end + 1 }
+    from = hours.start + pause.start % hours.length()
+    time = Span { start: from, end: from + pause.length }
+    window = Span { start: max(time.start - 2, hours.start), end: time.end + 1 }
     made.add_break(Break {
-      kind: :meal,
+      kind: pause.kind,
       time,
       window: if pause.is_protected { window } else { none },
     }) catch _ {}
@@ -62,10 +65,24 @@ fn agent_from(member: Member) -> Agent {
   made
 }
 
-// A generated day, which is small so that the breaks and the needs often clash.
-pub data SmallDay { members: [Member; 4], wanted: [(Few, Few, Few); 8] }
+// A generated day, which is small so that the breaks and the needs often clash. It lasts for up to
+// three hours from any time, and `at_midnight` has it reach midnight, as it seldom would by chance.
+pub data SmallDay {
+  opens: TimeOfDay,
+  at_midnight: Bool,
+  shortened_by: Start,
+  members: [Member; 4],
+  wanted: [(Few, Few, Few); 12],
+}
 
 pub fn SmallDay.plan(self) -> Plan {
-  by_quarter = @wanted.map(((arabic, english, french)) => Need { arabic, english, french })
-  Plan.new(Needs { hours: Span { start: 0, end: quarters }, by_quarter }, @members.map(agent_from))
+  length = most_quarters - @shortened_by
+  start = if @at_midnight { 95 - @opens % length } else { @opens }
+  hours = Span { start, end: start + length }
+  by_quarter =
+    @wanted[..length].map(((arabic, english, french)) => Need { arabic, english, french })
+  Plan.new(
+    Needs { hours, by_quarter },
+    List.filled_by(@members.size, lane => agent_from(@members[lane], "Agent {lane}", hours)),
+  )
 }

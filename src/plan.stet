@@ -190,11 +190,26 @@ pub fn Plan.total_shortage(self) -> Int {
 pub fn Plan.cost_of_absence(self, agent: Size, quarter: Quarter) -> Int {
   require agent < @agents.size, @hours().has(quarter)
 
+  claim result == absence_cost(@needs, @agents, agent, quarter)
+
   @shortage_if(agent, language.no_languages, quarter)
     - @shortage_if(agent, @agents[agent].speaks, quarter)
 }
 
+pub spec fn absence_cost(needs: Needs, agents: [Agent], agent: Int, quarter: Int) -> Int {
+  owner = agents.get(agent) else return 0
+  need = needs.by_quarter.get(quarter - needs.hours.start) else return 0
+  speaks = on_duty(agents, quarter)
+  cover.least_unmet(speaks.with_item_at(agent, language.no_languages), need)
+    - cover.least_unmet(speaks.with_item_at(agent, owner.speaks), need)
+}
+
 fn Plan.shortage_if(self, agent: Size, answers: Languages, quarter: Quarter) -> Int {
+  require agent < @agents.size, @hours().has(quarter)
+
+  claim result
+    == cover.least_unmet(on_duty(@agents, quarter).with_item_at(agent, answers), @needs.at(quarter))
+
   var speaks = speakers(@agents, quarter)
   speaks[agent] = answers
   need = @needs.at(quarter)
