@@ -3,7 +3,7 @@ import ./agent { Agent, Break }
 import ./bottleneck
 import ./clock { Quarter }
 import ./offers { Offer }
-import ./plan { Plan }
+import ./plan { Plan, is_moved }
 
 // The cursor is on one quarter hour of one agent's lane.
 pub type App {
@@ -102,6 +102,8 @@ const nothing_selected = "There's no break under the cursor. Tab selects one."
 
 // Moves the selected break to the nearest time that's allowed, which may be beyond another break.
 pub fn App.nudge(edit self, direction: Direction) {
+  claim moves_at_most_one(old self, self)
+
   index = @agent().break_at(@quarter) else return @notice.add(nothing_selected)
   pause = @agent().breaks[index]
   for distance in 1..@agent().shift.length() {
@@ -121,6 +123,19 @@ pub fn App.offers(self) -> List<Offer> {
 }
 
 pub fn App.take_offer(edit self, position: Size) {
+  claim moves_at_most_one(old self, self)
+
+  // The break goes to the time that was shown, and the day's shortage changes as the offer said.
+  claim if (old self).offers() returns shown {
+    if shown.get(position) is some(offer) {
+      @plan.total_shortage() == (old @plan).total_shortage() + offer.change
+        and (old self).agent().break_at(old @quarter) is some(index)
+        and @plan.agents[old @lane].breaks[index].time.start == offer.start
+    } else {
+      @plan == old @plan
+    }
+  }
+
   index = @agent().break_at(@quarter) else return @notice.add(nothing_selected)
   offered = @offers()
   offer = offered.get(position) else return @notice.add("There's no offer {position + 1}.")
@@ -133,6 +148,8 @@ fn App.move_selected(edit self, index: Size, start: Quarter) {
 }
 
 pub fn App.undo(edit self) {
+  claim moves_at_most_one(old self, self)
+
   move = @undo_moves.pop() else return @notice.add("There's nothing to undo.")
   @apply(move)
 }
@@ -147,6 +164,18 @@ fn App.apply(edit self, move: Move) {
   kind = @agent().breaks[move.index].kind
   change = effect(@plan.total_shortage() - before)
   @notice = "Moved {@agent().name}'s {kind.name} to {clock.label(move.start)}: {change}."
+}
+
+// Either the plan is as it was, or just one break has moved, to the cursor, and a save is asked
+// for.
+spec fn moves_at_most_one(before: App, after: App) -> Bool {
+  if after.plan == before.plan { return true }
+  owner = before.plan.agents.get(after.lane) else return false
+  moved = after.plan.agents.get(after.lane) else return false
+  after.request == :save
+    and after.plan.needs == before.plan.needs
+    and after.plan.agents == before.plan.agents.with_item_at(after.lane, moved)
+    and any index in 0..owner.breaks.size { is_moved(owner, moved, index, after.quarter) }
 }
 
 // Describes a change in the day's shortage.

@@ -182,3 +182,28 @@ test "whatever keys are pressed, breaks stay whole and in bounds, and can be put
   _ = type_keys(edit app, "u".repeat(typed.size))
   expect app.plan == loaded
 }
+
+test "a digit does what the screen offered beside it" (drawn: office.SmallDay, tabs: office.Few) {
+  var app = App.new(drawn.plan())
+  screen = type_keys(edit app, "\t".repeat(tabs + 1))
+  before = app.plan.total_shortage()
+  for key in offer_keys {
+    var taken = copy app
+    _ = type_keys(edit taken, "{key}")
+    if taken.plan == app.plan {
+      expect not screen.contains("[{key}]")
+      continue
+    }
+
+    minutes = 15 * (taken.plan.total_shortage() - before)
+    words = if minutes < 0 {
+      "fills {-minutes} min"
+    } else if minutes > 0 {
+      "opens {minutes} min"
+    } else {
+      "no change"
+    }
+
+    expect screen.contains("[{key}] {clock.label(taken.quarter)} {words}")
+  }
+}
