@@ -1,7 +1,8 @@
 // Says why a shortage can't be filled. It counts speakers, and never looks at the assignment.
 import ./agent { Agent }
 import ./clock { Quarter }
-import ./language { Language }
+import ./cover
+import ./language { Language, Languages }
 import ./plan { Plan }
 
 // These lines together need more agents than there are available who speak any of their languages.
@@ -20,19 +21,54 @@ const groups: List<List<Language>> = [
 
 // Returns the group of lines that lacks the most agents, or none if every line can be covered.
 pub fn find(day: Plan, quarter: Quarter) -> Bottleneck? {
+  require day.hours().has(quarter)
+
+  // It accounts for the whole shortage, and is none just when there isn't one.
+  claim (result is none) == (day.coverage(quarter).total_shortage() == 0)
+  claim if result is some(cause) {
+    cause.needed - cause.speakers == day.coverage(quarter).total_shortage()
+  }
+
   need = day.needs.at(quarter)
+  spec speaks = plan.on_duty(day.agents, quarter)
   var worst: Bottleneck? = none
-  for lines in groups {
+  for at, lines in groups {
+    invariant if worst is some(cause) {
+      cause.needed - cause.speakers > 0 and any i in 0..at {
+        cause.needed - cause.speakers == cover.lack(speaks, need, group_of(groups[i]))
+      }
+    }
+
+    invariant every i in 0..at {
+      cover.lack(speaks, need, group_of(groups[i]))
+        <= if worst is some(cause) { cause.needed - cause.speakers } else { 0 }
+    }
+
     candidate = Bottleneck {
       lines,
       needed: lines.sum(line => Int(need.at(line))),
-      speakers: day.agents.count(each => each.is_available(quarter) and speaks_any(each, lines)),
+      speakers: count_speakers(day.agents, quarter, lines),
+    }
+
+    prove candidate.needed - candidate.speakers == cover.lack(speaks, need, group_of(lines)) by {
+      cases at
     }
 
     if candidate.lacking() > (worst?.lacking() else 0) { worst = candidate }
   }
 
   worst
+}
+
+spec fn group_of(lines: [Language]) -> Languages {
+  Languages { arabic: lines.has(:arabic), english: lines.has(:english), french: lines.has(:french) }
+}
+
+fn count_speakers(agents: [Agent], quarter: Quarter, lines: [Language]) -> Size {
+  claim result
+    == plan.on_duty(agents, quarter).count(each => cover.speaks_any(each, group_of(lines)))
+
+  agents.count(each => each.is_available(quarter) and speaks_any(each, lines))
 }
 
 fn speaks_any(someone: Agent, lines: [Language]) -> Bool {
