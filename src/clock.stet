@@ -36,6 +36,24 @@ pub fn first_at(time: Reading, earliest: Size) -> Size {
   earliest + (time - earliest).floor_mod(quarters_per_day)
 }
 
+// Returns the stretch between two times on the clock, or none if it isn't within these hours.
+pub fn Span.between(self, from: TimeOfDay, to: TimeOfDay) -> Span? {
+  claim if result is some(found) {
+    @contains(found) and found.start % 96 == from and found.end % 96 == to
+  }
+
+  // So wherever a break is moved within the day, the times that are saved are read as that place.
+  claim every saved: Span {
+    if @length() <= 96 and @contains(saved) and saved.start % 96 == from and saved.end % 96 == to {
+      result == saved
+    }
+  }
+
+  start = first_at(from, @start)
+  end = first_at(to, start + 1)
+  if end <= @end { Span { start, end } } else { none }
+}
+
 // Reads a time such as 9:15, 09:15 or 24:00. Spreadsheets often add seconds, as in 09:15:00.
 pub fn parse(text: Str) -> Reading? {
   (hours, rest) = text.cut(':')

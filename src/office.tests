@@ -2,7 +2,7 @@
 // 13:15, when Arabic is quiet enough for Karim to cover for her.
 import ./agent { Agent, Break, Kind }
 import ./clock { Span, TimeOfDay }
-import ./language { Languages, Need }
+import ./language { Language, Languages, Need }
 import ./needs { Needs }
 import ./plan { Plan }
 import ./roster
@@ -86,3 +86,23 @@ pub fn SmallDay.plan(self) -> Plan {
     List.filled_by(@members.size, lane => agent_from(@members[lane], "Agent {lane}", hours)),
   )
 }
+
+// The same day as a roster file, in which someone who was drawn with no language speaks Arabic.
+pub fn SmallDay.roster_csv(self) -> Text {
+  var text = "agent,activity,from,to,languages,window_from,window_to\n"
+  for owner in @plan().agents {
+    spoken = Language.all.filter(line => owner.speaks.at(line)).map(line => line.title).join(" ")
+    text.add(
+      "{owner.name},shift,{cells(owner.shift)},{if spoken == "" { "Arabic" } else { spoken }},,\n"
+    )
+    for pause in owner.breaks {
+      text.add(
+        "{owner.name},{pause.kind.name},{cells(pause.time)},,{pause.window.map(cells) else ","}\n"
+      )
+    }
+  }
+
+  text
+}
+
+fn cells(span: Span) -> Text { span.text().replace("-", ",") }

@@ -1,7 +1,7 @@
 // The roster file, which has a row for each shift and a row for each break.
 import unicode
 import ./agent { Agent, Break, Kind }
-import ./clock { Span, first_at }
+import ./clock { Span }
 import ./language { Language, Languages }
 import ./spreadsheet { Edit, Mistake, Row }
 import ./window { Asked }
@@ -130,15 +130,9 @@ fn read_languages(row: Row) -> Languages {
 }
 
 fn read_time(row: Row, hours: Span) -> Span {
-  start = first_at(row.time("from"), hours.start)
-  end = first_at(row.time("to"), start + 1)
-  if end > hours.end {
-    fail row.mistake(
-      "{row.cell("from")}-{row.cell("to")} isn't within the needs' hours, {hours.text()}"
-    )
-  }
-
-  Span { start, end }
+  hours.between(row.time("from"), row.time("to")) else fail row.mistake(
+    "{row.cell("from")}-{row.cell("to")} isn't within the needs' hours, {hours.text()}"
+  )
 }
 
 fn has_window(row: Row) -> Bool {

@@ -1,4 +1,5 @@
 import ./clock { TimeOfDay }
+import ./office
 
 const heading = "agent,activity,from,to,languages,window_from,window_to\n"
 const shift = "Mona,shift,09:00,17:00,Arabic French,,\n"
@@ -195,4 +196,22 @@ test "a break reads back wherever it's moved, even across midnight" {
   var moved = copy roster.agents
   moved[0].move_break(0, each(88..=102))
   expect parse(roster.text_with(moved), night).agents == moved
+}
+
+test "after any moves on any day, what's saved loads as the same agents" (
+  drawn: office.SmallDay,
+  moves: List<(u8, u8, office.Start)>,
+) {
+  planned = drawn.plan()
+  roster = parse(drawn.roster_csv(), planned.hours())
+  expect roster.agents.map(each => each.breaks) == planned.agents.map(each => each.breaks)
+
+  var moved = copy roster.agents
+  for (lane, index, after) in moves {
+    edit owner = moved[lane % roster.agents.size]
+    if owner.breaks.is_empty() { continue }
+    owner.move_break(index % owner.breaks.size, planned.hours().start + after) catch _ { continue }
+  }
+
+  expect parse(roster.text_with(moved), planned.hours()).agents == moved
 }

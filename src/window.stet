@@ -65,3 +65,12 @@ pub fn Asked.around(self, start: Quarter, hours: Span) -> Span {
   end = first_at(@to, start + 1)
   Span { start: max(end - @length(), hours.start), end }
 }
+
+// A break that's been moved and saved has the same window when it's loaded again.
+pub proof fn is_kept_after_a_move(asked: Asked, start: Quarter, moved: Quarter, hours: Span) {
+  require asked.length() > 0, hours.has(start), hours.has(moved), hours.end <= 192
+
+  claim if asked.around(start, hours).has(moved) {
+    asked.around(moved, hours) == asked.around(start, hours)
+  }
+}
