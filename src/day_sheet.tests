@@ -54,3 +54,51 @@ test "two breaks in a row are listed apart, and so are different shortages" {
 
     """)
 }
+
+// Reads rows such as "  12:00-12:30  MEAL", and gives each of their quarter hours a row of its own.
+fn by_quarter(rows: [Str]) -> List<Text> {
+  rows.flat_map(row => {
+    [from, to] = [row[2..7], row[8..13]].map(time => clock.parse(time) else panic("not a time"))
+      else panic("not two times")
+    List.filled_by((to - from).floor_mod(96), after => "{clock.label(from + after)} {row[15..]}")
+  })
+}
+
+test "on any day, the sheet reads back as the plan" (drawn: office.SmallDay) {
+  day = drawn.loaded()
+  sheet = text(day)
+  sections = sheet.trim_end().split_text("\n\n").list()
+  expect sections.size == day.agents.size + 2
+  for lane, owner in day.agents {
+    rows = sections[lane + 1].lines()
+    expect rows[0] == owner.name
+    expect by_quarter(rows[2..]) == List.filled_by(owner.shift.length(), after => {
+      quarter = owner.shift.start + after
+      doing = if owner.breaks.first_where(pause => pause.time.has(quarter)) is some(pause) {
+        pause.kind.name.upper_ascii() + pause.protection()
+      } else {
+        "{day.lines_at(quarter)[lane]?.title else "no"} calls"
+      }
+
+      "{clock.label(quarter)} {doing}"
+    })
+  }
+
+  var wanted = List<Text>(), minutes = 0
+  for quarter in day.hours().start..day.hours().end {
+    var short = List<Text>()
+    for line in Language.all {
+      missing = day.needs.at(quarter).at(line) - day.lines_at(quarter).count(each => each == line)
+      if missing <= 0 { continue }
+      short.push("{line.title} is {missing} short")
+      minutes += 15 * missing
+    }
+
+    if not short.is_empty() { wanted.push("{clock.label(quarter)} {short.join(", ")}") }
+  }
+
+  summary = sections[sections.size - 1].lines()
+  expect summary[0]
+    == if minutes == 0 { "Every line is covered." } else { "Short by {minutes} agent-minutes" }
+  expect by_quarter(summary[1..]) == wanted
+}

@@ -106,3 +106,9 @@ pub fn SmallDay.roster_csv(self) -> Text {
 }
 
 fn cells(span: Span) -> Text { span.text().replace("-", ",") }
+
+// As `plan`, but loaded from `roster_csv`, so that everyone has a language.
+pub fn SmallDay.loaded(self) -> Plan {
+  wanted = @plan().needs
+  Plan.new(wanted, roster.parse(@roster_csv(), wanted.hours).agents)
+}

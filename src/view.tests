@@ -207,3 +207,36 @@ test "a digit does what the screen offered beside it" (drawn: office.SmallDay, t
     expect screen.contains("[{key}] {clock.label(taken.quarter)} {words}")
   }
 }
+
+// Each quarter hour is four columns wide, and begins after a name such as "Agent 0".
+fn cell(row: Str, after: Int) -> Text { "{row.char_list().get(14 + 4 * after) else ' '}" }
+
+test "on any day, the chart and its title read back as the plan" (drawn: office.SmallDay) {
+  var app = App.new(drawn.loaded())
+  screen = type_keys(edit app, "\t1")
+  (day, rows) = (app.plan, screen.lines())
+  for lane, owner in day.agents {
+    var shown = " "
+    for after in 0..day.hours().length() {
+      quarter = day.hours().start + after
+
+      // A stroke carries on with the line before it.
+      if cell(rows[2 + lane], after) is not "─" | "═" { shown = cell(rows[2 + lane], after) }
+      pause = owner.breaks.first_where(each => each.time.has(quarter))
+      expect shown == (pause?.kind.letter else day.lines_at(quarter)[lane]?.letter else " ")
+    }
+  }
+
+  var minutes = 0
+  for after, need in day.needs.by_quarter {
+    for index, line in Language.all {
+      missing = need.at(line) - day.lines_at(day.hours().start + after).count(each => each == line)
+      mark: Text = if missing > 0 { "{missing}" } else if missing == 0 { "·" } else { "+" }
+      expect cell(rows[3 + day.agents.size + index], after) == mark
+      minutes += 15 * max(missing, 0)
+    }
+  }
+
+  verdict = if minutes == 0 { "Every line is covered" } else { "Short by {minutes} agent-minutes" }
+  expect rows[0].trim_end().ends_with(verdict)
+}
