@@ -4,6 +4,8 @@
 // which is none of them for someone who's away, and `lines` has the one that each is answering.
 import ./language { Language, Languages, Need, PerLine }
 
+part cover_progress
+
 // Nobody is on a line that they can't answer.
 pub spec fn is_possible(speaks: [Languages], lines: [Language?]) -> Bool {
   lines.size == speaks.size and every i in 0..lines.size {
@@ -107,6 +109,7 @@ const routes = [
 pub fn assign(speaks: [Languages], need: Need, previous: [Language?]) -> List<Language?> {
   require previous.size == speaks.size
 
+  claim terminates
   claim is_complete(speaks, result)
   claim is_best(speaks, need, result)
   claim total_unmet(need, result) == least_unmet(speaks, need)
@@ -124,11 +127,15 @@ pub fn assign(speaks: [Languages], need: Need, previous: [Language?]) -> List<La
   var lines = List.filled_by(speaks.size, i => starting_line(speaks[i], previous[i]))
   while next_route(speaks, need, lines) is some(route) {
     invariant is_complete(speaks, lines)
+    decreases (total_unmet(need, lines), unevenness(need, lines))
 
+    spec before = lines
     follow(speaks, edit lines, route)
+    proof makes_progress(need, before, lines, route)
   }
 
   proof settled_is_best(speaks, need, lines)
+  proof settled_answers_lines(speaks, need, lines)
   lines
 }
 
@@ -140,6 +147,16 @@ fn starting_line(speaks: Languages, previous: Language?) -> Language? {
 // Prefers a spare agent, and then the route that disturbs fewer people.
 fn next_route(speaks: [Languages], need: Need, lines: [Language?]) -> Route? {
   require lines.size == speaks.size
+
+  claim if result is some(route) {
+    is_route(route) and is_gain(need, lines, route.from, route.to)
+  }
+
+  claim every route in routes {
+    if result is none and has_mover(speaks, lines, route.from, route.to) {
+      not is_gain(need, lines, route.from, route.to)
+    }
+  }
 
   coverage = Coverage.of(need, lines)
   routes
@@ -181,6 +198,7 @@ fn follow(speaks: [Languages], edit lines: [Language?], route: Route) {
   require lines.size == speaks.size
 
   claim if is_complete(speaks, old lines) { is_complete(speaks, lines) }
+  claim if is_route(route) { has_followed(old lines, lines, route) }
 
   if mover(speaks, lines, route.from, route.to) is some(agent) {
     lines[agent] = route.to
@@ -266,6 +284,29 @@ proof fn settled_is_best(speaks: [Languages], need: Need, lines: [Language?]) {
   all_speakers_on(tight, speaks, lines)
   prove lack(speaks, need, tight) == total_unmet(need, lines)
   most_lacking(speaks, need, tight)
+}
+
+proof fn settled_answers_lines(speaks: [Languages], need: Need, lines: [Language?]) {
+  require lines.size == speaks.size
+  require every route in routes {
+    if has_mover(speaks, lines, route.from, route.to) {
+      not is_gain(need, lines, route.from, route.to)
+    }
+  }
+
+  claim every i in 0..lines.size {
+    every dead: Language {
+      if lines[i] is some(line) and speaks[i].at(dead) and need.at(dead) > 0 {
+        on_line(lines, dead) > 0 or (on_line(lines, line) == 1 and need.at(line) > 0)
+      }
+    }
+  }
+
+  prove every from: Language {
+    every to: Language {
+      if from != to and has_mover(speaks, lines, from, to) { not is_gain(need, lines, from, to) }
+    }
+  }
 }
 
 proof fn most_lacking(speaks: [Languages], need: Need, worst: Languages) {
