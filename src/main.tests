@@ -52,6 +52,21 @@ test "a mistake is reported with its file and row" with scenarios {
   })
 }
 
+test "a roster's first mistake stops the start, and at r leaves the day as it was" with scenarios {
+  in_office(() => {
+    app = open_lanes()
+    write_file(
+      "roster.csv",
+      roster_csv.replace("12:15,12:45,,,", "12:15,12:45,,15:00,13:00") + "Nour,shift,,,,,,",
+    )
+    message = "roster.csv: row 3: window_to must be after window_from"
+    expect run_command("--print roster.csv needs.csv")
+      == CommandResult { exit_code: 1, stderr: "lanes: {message}\n" }
+    press(app, "\tr", "Not loaded: {message}")
+    expect screen(app).contains("Mona: meal 12:15-12:45")
+  })
+}
+
 test "it says so if there's no terminal" with scenarios {
   in_office(() => {
     result = run_command("roster.csv needs.csv")
@@ -119,6 +134,45 @@ test "a save that finds the disk full is tried again" with scenarios {
   })
 }
 
+test "moves that aren't saved are saved or printed, however the program is stopped" with scenarios {
+  (has_room_again, ending) = (each(false, true), each("q", "Ctrl-C", "SIGTERM"))
+  in_office(() => {
+    app = open_lanes()
+    main_host().edit_disk(disk => disk.free_bytes = 0)
+    press(app, "\t1", "Not saved")
+    if has_room_again { main_host().edit_disk(disk => disk.free_bytes = 1_000_000) }
+    match ending {
+      "q" => app.type_text("q")
+      "Ctrl-C" => app.type_text("\x03")
+      else => app.signal(:term)
+    }
+
+    exit_code = app.wait_for_exit(1s)
+    expect app.terminal_output().contains("Mona,meal,13:15,13:45") == not has_room_again
+    expect read_file("roster.csv")
+      == roster_with_meal(if has_room_again { "13:15,13:45" } else { "12:15,12:45" })
+    expect exit_code == match ending {
+      "SIGTERM" => 143
+      _ if not has_room_again => 1
+      "q" => 0
+      else => 130
+    }
+  })
+}
+
+test "a save that's tried again doesn't overwrite a change made meanwhile" with scenarios {
+  in_office(() => {
+    app = open_lanes()
+    main_host().edit_disk(disk => disk.free_bytes = 0)
+    press(app, "\t1", "Not saved")
+    main_host().edit_disk(disk => disk.free_bytes = 1_000_000)
+    theirs = roster_csv + "Sara,rest,13:00,13:15,,,,\n"
+    write_file("roster.csv", theirs)
+    expect becomes_true(6s, () => screen(app).contains("something else has changed"))
+    expect read_file("roster.csv") == theirs
+  })
+}
+
 test "r loads new needs, and moves can still be undone" with scenarios {
   in_office(() => {
     app = open_lanes()
@@ -168,6 +222,15 @@ test "p writes the day on the screen, and --print gives the same from the saved 
     sheet = read_file("day-sheet.txt") else panic("there's no sheet")
     expect sheet.contains("13:30-14:00  MEAL")
     expect run_command("--print roster.csv needs.csv") == CommandResult { stdout: sheet }
+  })
+}
+
+test "p says so if the sheet can't be written" with scenarios {
+  in_office(() => {
+    app = open_lanes()
+    main_host().edit_disk(disk => disk.free_bytes = 0)
+    press(app, "p", "Not printed")
+    expect read_file("day-sheet.txt") is none
   })
 }
 
