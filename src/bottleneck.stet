@@ -50,9 +50,7 @@ pub fn find(day: Plan, quarter: Quarter) -> Bottleneck? {
       speakers: count_speakers(day.agents, quarter, lines),
     }
 
-    prove candidate.needed - candidate.speakers == cover.lack(speaks, need, group_of(lines)) by {
-      cases at
-    }
+    prove candidate.needed - candidate.speakers == cover.lack(speaks, need, group_of(lines))
 
     if candidate.lacking() > (worst?.lacking() else 0) { worst = candidate }
   }

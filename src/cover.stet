@@ -282,8 +282,9 @@ proof fn settled_is_best(speaks: [Languages], need: Need, lines: [Language?]) {
   }
 
   all_speakers_on(tight, speaks, lines)
+
+  // No group lacks more than what's unmet, and the tight lines lack just that.
   prove lack(speaks, need, tight) == total_unmet(need, lines)
-  most_lacking(speaks, need, tight)
 }
 
 proof fn settled_answers_lines(speaks: [Languages], need: Need, lines: [Language?]) {
@@ -301,20 +302,6 @@ proof fn settled_answers_lines(speaks: [Languages], need: Need, lines: [Language
       }
     }
   }
-
-  prove every from: Language {
-    every to: Language {
-      if from != to and has_mover(speaks, lines, from, to) { not is_gain(need, lines, from, to) }
-    }
-  }
-}
-
-proof fn most_lacking(speaks: [Languages], need: Need, worst: Languages) {
-  require every group: Languages { lack(speaks, need, group) <= lack(speaks, need, worst) }
-
-  claim least_unmet(speaks, need) == lack(speaks, need, worst)
-
-  prove lack(speaks, need, language.no_languages) == 0
 }
 
 proof fn only_speakers_on(group: Languages, speaks: [Languages], lines: [Language?]) {

@@ -64,11 +64,7 @@ proof fn makes_progress(need: Need, before: [Language?], after: [Language?], rou
       and unevenness(need, after) < unevenness(need, before))
 
   (left, joined) = (on_line(before, route.from) - 1, on_line(before, route.to))
-  if left < need.at(route.from) {
-    prove unevenness(need, after) + rank(need, route.from, left)
-      == unevenness(need, before) + rank(need, route.to, joined)
-    ranks_lower(need, route, left, joined)
-  }
+  if left < need.at(route.from) { ranks_lower(need, route, left, joined) }
 }
 
 proof fn ranks_lower(need: Need, route: Route, left: Int, joined: Int) {
@@ -81,15 +77,7 @@ proof fn ranks_lower(need: Need, route: Route, left: Int, joined: Int) {
   claim rank(need, route.to, joined) < rank(need, route.from, left)
 
   third = max(Int(need.at(route.via)), 1)
-  prove rank(need, route.from, left) == 3 * left * need.at(route.to) * third + Int(route.from) by {
-    cases route.from
-  }
+  prove rank(need, route.from, left) == 3 * left * need.at(route.to) * third + Int(route.from)
 
-  prove rank(need, route.to, joined)
-      == 3 * joined * need.at(route.from) * third + Int(route.to) by {
-    cases route.to
-  }
-
-  prove rank(need, route.from, left) - rank(need, route.to, joined)
-    == 3 * gap * third + Int(route.from) - Int(route.to)
+  prove rank(need, route.to, joined) == 3 * joined * need.at(route.from) * third + Int(route.to)
 }

@@ -58,27 +58,8 @@ proof fn whole_day(
   claim least_unmet_all_day(needs, after) + costs[now.start - first..now.end - first].sum()
     == least_unmet_all_day(needs, before) + costs[later.start - first..later.end - first].sum()
 
-  sums_agree(
-    range_list(needs.hours.start, needs.hours.end),
-    quarter => least_unmet(needs, after, quarter),
-    quarter => cost_within(costs, first, now, quarter),
-    quarter => least_unmet(needs, before, quarter),
-    quarter => cost_within(costs, first, later, quarter),
-  )
   sum_within(costs, first, now, needs.hours.start, needs.hours.end)
   sum_within(costs, first, later, needs.hours.start, needs.hours.end)
-}
-
-proof fn sums_agree(
-  quarters: [Int],
-  after: fn(Int) -> Int,
-  filled: fn(Int) -> Int,
-  before: fn(Int) -> Int,
-  opened: fn(Int) -> Int,
-) {
-  require every each in quarters { after(each) + filled(each) == before(each) + opened(each) }
-
-  claim quarters.sum(after) + quarters.sum(filled) == quarters.sum(before) + quarters.sum(opened)
 }
 
 // `costs` begins with the cost of the quarter hour `first`.

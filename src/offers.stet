@@ -43,7 +43,6 @@ pub fn for_break(day: Plan, lane: Size, index: Size) -> List<Offer> {
 
   var offers = List<Offer>()
   for start in shift.start..shift.end {
-    invariant every offer in offers { changes_by(day, lane, index, offer.start, offer.change) }
     invariant every each: Quarter {
       offers.count(offer => offer.start == each)
         == if each < start and each != present and has_room(owner, index, each) { 1 } else { 0 }

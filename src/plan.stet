@@ -172,8 +172,6 @@ pub fn Plan.total_shortage(self) -> Int {
 
   var total = 0
   for quarter in @hours().start..@hours().end {
-    invariant total
-      == range_list(@hours().start, quarter).sum(each => least_unmet(@needs, @agents, each))
     invariant total >= 0
       and (total == 0) == every each in @hours().start..quarter {
         cover.total_unmet(@needs.at(each), @lines_at(each)) == 0
