@@ -108,8 +108,10 @@ test "of two leaders who move a break at once, one is saved and the other is tol
     simulate(only: [], () => {
       first.type_text("\t1")
       second.type_text("\t2")
+
+      // The simulation may resume a task over a second late, at each of a save's waits.
       expect becomes_true(
-        3s,
+        30s,
         () => screen(first).contains("Moved") and screen(second).contains("Moved"),
       )
     })
