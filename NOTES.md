@@ -25,10 +25,12 @@
 5. A time that's offered can be taken, and leaves the shortage that the offer said.
 6. What's saved and printed is the day on the screen, and a save never overwrites somebody else's
    changes.
+7. Everyone who's available is on a line. A needed line only goes unanswered if each of its
+   available speakers is alone on another needed line.
 
 ## Other rules
 - Coaching takes an agent off the lines, and moves as any break does.
-- Everyone who's available is put on a line, even if it has enough. An agent stays on the line that
+- An available agent is put on a line even if it has enough. An agent stays on the line that
   they last answered until a short line wants them, so a move can change lines later in the day.
 - When two lines have an equal claim to an agent, Arabic comes before English, and English before
   French.
@@ -46,5 +48,5 @@
   and nothing below it is read, so a break above it isn't checked against a shift below it.
 - A save that fails is shown, and tried again every 5 seconds. If it still fails at the end, the
   roster with its moves is printed, and the exit code is 1.
-- If something else has changed the roster, `r` takes that version, and drops the unsaved moves and
-  the undo history.
+- If something else has changed the roster, `r` takes that version, and drops the unsaved moves. The
+  undo history goes too, unless the shifts and breaks are still those on the screen.

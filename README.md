@@ -59,20 +59,45 @@ The roster has a row for each agent's `shift`, and one for each `meal`, `prayer`
     Mona,prayer,12:15,12:30,,12:00,12:30
 
 ## What's proved
+These hold of the plan from which the screen and the sheet are drawn.
 - An agent is on one line at most, speaks its language, and is on shift and not on a break.
+  Everyone who's available and has a language is on a line.
 - A line's shortage is its need less the agents on it. No assignment of those available would leave
-  a smaller total in that quarter hour.
-- The assignment never leaves a needed line unanswered while someone who speaks its language shares
-  another line with a colleague.
-- A move keeps every break's length and window. It succeeds exactly when the break would be inside
-  the shift, inside its window, and clear of the agent's other breaks. A refused move changes nothing.
-- Every time that's offered is one that the break can be moved to.
+  a smaller total in that quarter hour. The day's shortage is the sum of those totals, and is 0
+  only if every line is covered all day.
+- A needed line only goes unanswered if each available agent who speaks its language is alone on
+  another needed line.
+- A reason is given just when there's a shortage, and its two numbers differ by the whole shortage.
+- Reassigning the agents for a quarter hour always finishes.
+
+These hold of moves.
+- A move succeeds exactly when the break would be inside the shift, inside its window, and clear of
+  the agent's other breaks. It changes that break's time and not its length. Every other break, and
+  all windows, shifts, languages and needs, stay as they were. A refused move changes nothing.
+- A step earlier or later, an offer that's taken and an undo each make at most one such move, and
+  ask for it to be saved.
+- The offers have each other time that's allowed, once, and no more. They're in order of shortage,
+  and then of nearness. Taking one changes the day's shortage by just the amount in the offer.
+
+These hold of the times in the roster, once each cell has been read as a time on the clock.
+- A window holds no time that wasn't asked for. It closes when it was asked to, and opens when it
+  was asked to or with the day.
+- A window whose two times are the same is backward. So is one whose times are out of order by less
+  than 12 hours, if the needs don't pass midnight and it doesn't run from 24:00 or to 00:00. No other
+  window of up to 12 hours is.
+- Wherever a break is moved, its two times are read back as that place, with the same window.
+
+The proofs are about calls that return, so they don't rule out a panic.
 
 ## What's only tested
-- Reading the files, saving, undo, the keys, and putting the plan on the screen and on paper.
-- That no allowed time is missing from the offers, their order, and what each says it would fill.
-- The reason given for a shortage, and how a shortage is shared between lines.
-- That reassigning always finishes. With 2,000 agents and a 24-hour day, a move takes about 0.2 s.
+- Reading the files' text, which includes refusing a backward window and an agent with no language,
+  and finding the first mistake. So is which long windows are backward on a night's needs.
+- Saving and loading again, what each key calls, and that undo puts a break back where it was.
+- Putting the plan on the screen and on paper, which includes turning shortages into minutes and
+  showing the first six offers. Both are read back and compared with the plan on generated days.
+- Which lines a reason names, how else a shortage is shared between lines, and that an agent stays
+  on a line until another wants them.
+- Speed. With 2,000 agents and a 24-hour day, a move takes about 0.2 s.
 
 Each save checks at run time that nothing else has changed the roster. That can't catch another
 program that writes in the same instant, or a spreadsheet that later saves its own older copy.
