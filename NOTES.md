@@ -47,6 +47,6 @@
   with 1, and at `r` it leaves the day as it was. Where a file stops being CSV, the line is given
   and nothing below it is read, so a break above it isn't checked against a shift below it.
 - A save that fails is shown, and tried again every 5 seconds. If it still fails at the end, the
-  roster with its moves is printed, and the exit code is 1.
+  roster with its moves is printed, and the exit code is 1, unless a signal stopped the program.
 - If something else has changed the roster, `r` takes that version, and drops the unsaved moves. The
   undo history goes too, unless the shifts and breaks are still those on the screen.
