@@ -36,6 +36,19 @@ test "one person can't be listed twice, and so cover two lines" {
     == "row 3: Mona already has a shift"
 }
 
+test "a space of any kind is the same in a name, a heading or a list of languages" {
+  space = each("\u{a0}", "\u{202f}", "\u{2009}", "\u{3000}", " \u{a0}\u{200f}")
+  mona = "Mona Adel,shift,09:00,17:00,Arabic,,\n"
+  expect mistake_in(mona + mona.replace(" ", space)) == "row 3: Mona Adel already has a shift"
+  expect mistake_in("{mona}Mona{space}Adel,meal,12:00,12:30,,,") == "none"
+  expect mistake_in("\u{200f}{space}\u{200f},shift,09:00,17:00,Arabic,,")
+    == "row 2: the agent has no name"
+
+  plain = space.replace("\u{200f}", "")
+  expect parse(heading.replace(",", "{plain},") + shift.replace(" ", plain), day).agents
+    == parse(heading + shift, day).agents
+}
+
 test "a window can reach outside the day, but can't be backward or half given" {
   expect window_of("Mona,prayer,09:00,09:15,,07:00,09:30") == "08:00-09:30"
   expect window_of("Mona,prayer,16:00,16:15,,15:30,21:00") == "15:30-21:00"
