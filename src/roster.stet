@@ -114,14 +114,16 @@ fn read_name(row: Row) -> Text {
     visible.push_char(if char.is_unsafe_to_print() { ' ' } else { char })
   }
 
-  name = visible.words().list().join(" ")
+  name = unicode.words(visible).join(" ")
   if name.is_empty() { fail row.mistake("the agent has no name") }
   name
 }
 
 fn read_languages(row: Row) -> Languages {
   spelled = row.cell("languages").lower_ascii()
-  words = spelled.split_in(ascii_set(" ,;/+")).filter(word => not word.is_empty())
+  words = unicode
+    .split_where(spelled, char => char.is_space() or char is ',' | ';' | '/' | '+')
+    .filter(word => not word.is_empty())
   if words.is_empty() or words.any(word => Language.from_name(word) is none) {
     fail row.mistake("languages must be one or more of Arabic, English and French")
   }

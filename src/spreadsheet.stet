@@ -37,7 +37,7 @@ pub fn read(text: Str, columns: [Str]) -> Sheet {
 
 fn open(text: Str) -> csv.Reader {
   var reader = csv.named_reader(text, csv.guess_separator(text))
-  reader.rename_columns(name => name.trim().lower_ascii())
+  reader.rename_columns(name => unicode.trim(name).lower_ascii())
   reader
 }
 
