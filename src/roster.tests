@@ -73,6 +73,13 @@ test "a window can reach past the end of a 24-hour day" {
   expect omar.breaks[0].window == Span { start: 92, end: 98 }
 }
 
+test "a window of the whole day leaves a night shift's break free to cross midnight" {
+  rows =
+    "Omar,shift,22:00,06:00,Arabic,,\nOmar,meal,{each("23:00,23:30", "23:45,00:15")},,00:00,24:00"
+  omar = parse(heading + rows, Span { start: 88, end: 120 }).agents[0]
+  for start in 88..=118 { expect omar.move_refusal(0, start) is none }
+}
+
 test "on any day, a break can be moved just within the window that was written" {
   opens = each(0, 48, 88, 95)
   hours = Span { start: opens, end: opens + each(8, 48, 96) }
