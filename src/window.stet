@@ -28,6 +28,9 @@ pub fn Asked.is_backward(self, shift: Span, hours: Span) -> Bool {
     result == (0 <= @from - @to < 48)
   }
 
+  // One that leaves out no time can't be the wrong part.
+  claim if every time in 0..96 { is_asked_for(self, time) } { not result }
+
   // On any day, it may last for 12 hours, or for longer within the needs' hours.
   claim if 0 < @to - @from <= 48 or 48 <= @from - @to < 96 { not result }
   claim every within: Span {
@@ -61,6 +64,10 @@ pub fn Asked.around(self, start: Quarter, hours: Span) -> Span {
   claim result.start % 96 == @from % 96 or result.start == hours.start
   claim result.end % 96 == @to % 96 and result.length() <= 96
   claim result.has(start) == is_asked_for(self, start)
+
+  // Within the needs' hours, it isn't cut short of a time that was asked for.
+  claim result.start <= hours.start or not is_asked_for(self, result.start - 1)
+  claim result.end >= hours.end or not is_asked_for(self, result.end)
 
   end = first_at(@to, start + 1)
   Span { start: max(end - @length(), hours.start), end }
