@@ -43,7 +43,9 @@ pub fn Asked.is_backward(self, shift: Span, hours: Span) -> Bool {
   }
 
   length = @length()
+  prove length == 96 or not is_asked_for(self, @to % 96)
   if length == 0 { return true }
+  if length == quarters_per_day { return false }
   if length <= half_day or first_at(@from, hours.start) + length <= hours.end { return false }
 
   reopens = first_at(@to, shift.start + 1) + quarters_per_day - length
@@ -55,20 +57,27 @@ fn Asked.length(self) -> Size {
 }
 
 // The window comes round every day. Returns the one that's open when the break starts, or else the
-// next. One that opens before the needs' hours is cut to open with them.
+// next. One that opens before the needs' hours is cut to open with them. A whole day's never
+// closes, even at midnight, so it's all of those hours.
 pub fn Asked.around(self, start: Quarter, hours: Span) -> Span {
   require @length() > 0, hours.has(start), start < 2 * quarters_per_day
 
   // It has no time that wasn't asked for, and it opens and closes when it was asked to.
   claim every quarter in result.start..result.end { is_asked_for(self, quarter) }
   claim result.start % 96 == @from % 96 or result.start == hours.start
-  claim result.end % 96 == @to % 96 and result.length() <= 96
+  claim if @from == 0 and @to == 96 {
+    result == hours
+  } else {
+    result.end % 96 == @to % 96 and result.length() <= 96
+  }
+
   claim result.has(start) == is_asked_for(self, start)
 
   // Within the needs' hours, it isn't cut short of a time that was asked for.
   claim result.start <= hours.start or not is_asked_for(self, result.start - 1)
   claim result.end >= hours.end or not is_asked_for(self, result.end)
 
+  if @length() == quarters_per_day { return hours }
   end = first_at(@to, start + 1)
   Span { start: max(end - @length(), hours.start), end }
 }
