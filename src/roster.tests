@@ -80,6 +80,14 @@ test "a window of the whole day leaves a night shift's break free to cross midni
   for start in 88..=118 { expect omar.move_refusal(0, start) is none }
 }
 
+test "a long window on a night's needs is refused with advice that can be followed" {
+  window = each("19:00,07:30", "00:15,23:45")
+  rows = "Omar,shift,20:00,08:00,Arabic,,\nOmar,meal,01:00,01:30,,{window}"
+  expect parse(heading + rows, Span { start: 80, end: 128 }) fails Mistake {
+    message: "row 3: the window may be backward. If it's right, give just the part of it in the shift",
+  }
+}
+
 test "on any day, a break can be moved just within the window that was written" {
   opens = each(0, 48, 88, 95)
   hours = Span { start: opens, end: opens + each(8, 48, 96) }
