@@ -88,6 +88,36 @@ test "a long window on a night's needs is refused with advice that can be follow
   }
 }
 
+test "any window that's refused is refused in true words, and its part in the shift loads" (
+  opens: TimeOfDay,
+  last: TimeOfDay,
+  from: TimeOfDay,
+  to: TimeOfDay,
+) {
+  hours = Span { start: opens, end: opens + last + 1 }
+  is_asked = List.filled_by(
+    hours.length(),
+    at => (opens + at - from).floor_mod(96) < (to - from).floor_mod(96),
+  )
+  first = is_asked.find(true) else return
+  start = opens + first
+  end = start + (is_asked[first..].find(false) else hours.length() - first)
+  rows = "{heading}A,shift,{hours.text().replace("-", ",")},French,,\n"
+    + "A,rest,{clock.label(start)},{clock.label(start + 1)},,"
+  _ = parse("{rows}{clock.label(from)},{clock.label(to)}", hours) catch e {
+    // The order of two times only settles it on a day that doesn't pass midnight.
+    if e.message.ends_with("must be after window_from") {
+      expect to < from and hours.end <= 96
+    } else {
+      expect e.message.ends_with("give just the part of it in the shift")
+    }
+
+    mended = parse("{rows}{clock.label(start)},{clock.label(end)}", hours)
+    expect mended.agents[0].breaks[0].window == Span { start, end }
+    return
+  }
+}
+
 test "on any day, a break can be moved just within the window that was written" {
   opens = each(0, 48, 88, 95)
   hours = Span { start: opens, end: opens + each(8, 48, 96) }
