@@ -100,7 +100,14 @@ fn read_break(row: Row, shift: Span?, hours: Span) -> Break {
 
   asked = Asked { from: row.reading("window_from"), to: row.reading("window_to") }
   if asked.is_backward(shift else time, hours) {
-    fail row.mistake("window_to must be after window_from")
+    // On needs that pass midnight, the order of two times doesn't say which way round they go.
+    fail row.mistake(
+      if asked.from == asked.to or hours.end <= clock.quarters_per_day {
+        "window_to must be after window_from"
+      } else {
+        "the window may be backward. If it's right, give just the part of it in the shift"
+      }
+    )
   }
 
   Break { kind, time, window: asked.around(time.start, hours) }
