@@ -73,6 +73,16 @@ test "a large team and a long day scroll to the cursor" {
   expect last.contains("··!") and last.contains("French has 0, needs 12")
 }
 
+test "an ordinary screen shows every line's figures when they have two digits" {
+  var roster = "agent,activity,from,to,languages,window_from,window_to\n"
+  for number in 0..33 {
+    roster.add("Agent {number},shift,12:00,12:15,{Language.all[number % 3].title},,\n")
+  }
+
+  var app = App.new(office.plan_from(roster, "time,arabic,english,french\n12:00,12,11,25"))
+  expect type_keys(edit app, "").contains("French has 11, needs 25")
+}
+
 test "it can be drawn on a screen of any size" {
   var app = App.new(small_plan())
   _ = type_keys(edit app, "\t" + end, (each(0, 1, 12, 13, 19, 200), each(0, 1, 6, 11, 60)))
