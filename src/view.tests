@@ -83,6 +83,40 @@ test "an ordinary screen shows every line's figures when they have two digits" {
   expect type_keys(edit app, "").contains("French has 11, needs 25")
 }
 
+type Columns = Int where 40 <= it <= 120
+
+// The screen without the chart, the list of keys, or any spaces.
+fn words_around_chart(screen: Str) -> Text {
+  rows = screen.lines()
+  ruler = rows.find_where(row => row.contains("12:00") and not row.contains("Break"))
+    else panic("there's no chart")
+  separator = rows.find_last_where(row => row.starts_with("──")) else panic("there's no separator")
+  (rows[..ruler] + rows[separator + 1..rows.size - 1]).join("").replace(" ", "")
+}
+
+test "a narrow screen says all that a wide one does, whatever the names and the needs" (
+  columns: Columns,
+  need: (u32, u32, u32),
+  more_names: office.Start,
+) {
+  name = "Mona{" Abdel Rahman".repeat(more_names)}"
+  var roster = "agent,activity,from,to,languages,window_from,window_to\n"
+    + "{name},shift,12:00,14:00,Arabic French,,\n{name},prayer,12:00,12:15,,12:00,14:00\n"
+  for number in 0..40 {
+    roster.add("Agent {number},shift,12:00,14:00,{Language.all[number % 3].title},,\n")
+  }
+
+  var needs = "time,arabic,english,french\n"
+  for quarter in 48..56 {
+    needs.add("{clock.label(quarter)},{need.0},{need.1},{need.2}\n")
+  }
+
+  var app = App.new(office.plan_from(roster, needs))
+  narrow = words_around_chart(type_keys(edit app, "", (columns, 36)))
+  expect narrow == words_around_chart(type_keys(edit app, "", (300, 36)))
+  expect narrow.contains("Frenchhas13,needs{need.2}") and narrow.contains("[6]")
+}
+
 test "it can be drawn on a screen of any size" {
   var app = App.new(small_plan())
   _ = type_keys(edit app, "\t" + end, (each(0, 1, 12, 13, 19, 200), each(0, 1, 6, 11, 60)))
