@@ -16,27 +16,28 @@ const offer_keys: [Char] = ['1', '2', '3', '4', '5', '6']
 const offers_per_row = 3
 const offer_width = 26
 
-// These are the title and everything below the chart, apart from the messages.
-const rows_besides_chart = 8
+// These are the separator below the chart, and the list of keys.
+const rows_of_frame = 2
+
+// Text that's been fitted to the screen's width.
+type Rows = List<List<Run>>
 
 // This runs again after every key, so change the state only inside a handler.
 pub fn show(edit app: App) {
   ui.with_size((columns, rows) => {
+    heading = tui.wrap(title(app), columns)
+    details = detail_rows(app, columns)
     messages = message_rows(app, columns)
-    title(app)
+    room = rows - heading.size - details.size - messages.size - rows_of_frame
     wanted = app.plan.agents.size + chart.rows_besides_lanes
-    height =
-      min(wanted, max(rows - rows_besides_chart - messages.size, chart.rows_besides_lanes + 1))
+    height = min(wanted, max(room, chart.rows_besides_lanes + 1))
+
+    put(heading)
     ui.canvas(height: :fixed(height), (edit frame) => chart.draw(edit frame, app))
     ui.separator()
-    quarter_details(app)
-    ui.label(
-      bottleneck.find(app.plan, app.quarter)?.text() else "No line is short in this quarter hour."
-    )
-    ui.label(selection(app), style: bold)
-    if app.selected() is not none { offer_rows(app) }
+    put(details)
     ui.spacer()
-    for message in messages { ui.styled_text(message, wraps: false) }
+    put(messages)
     ui.key_help()
   })
 
@@ -80,7 +81,11 @@ fn moving_keys(edit app: App) {
   if ui.is_pressed(:char('u'), help: "undo") { app.undo() }
 }
 
-fn title(app: App) {
+fn put(rows: Rows) {
+  for row in rows { ui.styled_text(row, wraps: false) }
+}
+
+fn title(app: App) -> List<Run> {
   shortage = app.plan.total_shortage()
   verdict = if shortage == 0 {
     Run { text: "Every line is covered", style: Style { color: :green, bold: true } }
@@ -88,24 +93,41 @@ fn title(app: App) {
     Run { text: " Short by {clock.minutes(shortage)} agent-minutes ", style: chart.alarm }
   }
 
-  ui.styled_text(
-    [Run { text: "Break lanes  {app.plan.hours().text()}  ", style: bold }, verdict],
-    wraps: false,
-  )
+  [Run { text: "Break lanes  {app.plan.hours().text()}  ", style: bold }, verdict]
 }
 
-fn quarter_details(app: App) {
+// What's under the cursor. Rows are kept for the offers, so that the chart doesn't jump at a break.
+fn detail_rows(app: App, columns: Size) -> Rows {
+  reason =
+    bottleneck.find(app.plan, app.quarter)?.text() else "No line is short in this quarter hour."
+  per_row = (columns / offer_width).clamp(1, offers_per_row)
+  var offers = offer_rows(app, per_row)
+  offers.grow_to(offer_keys.size.ceil_div(per_row), [])
+
+  figure_rows(app, columns)
+    + tui.wrap([Run { text: reason }], columns)
+    + tui.wrap([Run { text: selection(app), style: bold }], columns)
+    + offers
+}
+
+// A line's two figures stay together on one row.
+fn figure_rows(app: App, columns: Size) -> Rows {
   coverage = app.plan.coverage(app.quarter)
-  var runs: List<Run> = [Run { text: clock.label(app.quarter), style: bold }]
+  var rows: Rows = [], row: List<Run> = [Run { text: clock.label(app.quarter), style: bold }]
   for line in Language.all {
-    runs.push(Run { text: "  " })
-    runs.push(Run {
-      text: "{line.title} has {coverage.staffed.at(line)}, needs {coverage.need.at(line)}",
+    text = "{line.title} has {coverage.staffed.at(line)}, needs {coverage.need.at(line)}"
+    if row.sum(run => run.text.size) + "  ".size + text.size > columns {
+      rows.push(replace(edit row, []))
+    }
+
+    row.push(Run { text: "  " })
+    row.push(Run {
+      text,
       style: if coverage.shortage(line) > 0 { chart.alarm } else { chart.line_style(line) },
     })
   }
 
-  ui.styled_text(runs, wraps: false)
+  rows + [row]
 }
 
 fn selection(app: App) -> Text {
@@ -121,15 +143,14 @@ fn selection(app: App) -> Text {
   "{app.agent().name}: {doing}"
 }
 
-fn offer_rows(app: App) {
+fn offer_rows(app: App, per_row: Size) -> Rows {
+  if app.selected() is none { return [] }
   offers = app.offers()
-  if offers.is_empty() { return ui.label("There's no other time for it.") }
+  if offers.is_empty() { return [[Run { text: "There's no other time for it." }]] }
 
-  var runs = List<Run>()
+  var rows: Rows = [], runs = List<Run>()
   for position, offer in offers.first_items(offer_keys.size) {
-    if position > 0 and position % offers_per_row == 0 {
-      ui.styled_text(replace(edit runs, []), wraps: false)
-    }
+    if position > 0 and position % per_row == 0 { rows.push(replace(edit runs, [])) }
 
     color: tui.Color = if offer.change < 0 {
       :green
@@ -147,11 +168,11 @@ fn offer_rows(app: App) {
     })
   }
 
-  ui.styled_text(runs, wraps: false)
+  rows + [runs]
 }
 
 // There's always a row for the notice, so that the chart doesn't jump when one appears.
-fn message_rows(app: App, columns: Size) -> List<List<Run>> {
+fn message_rows(app: App, columns: Size) -> Rows {
   var rows = tui.wrap([Run { text: app.notice, style: Style { color: :yellow } }], columns)
   if rows.is_empty() { rows.push([]) }
   if not app.save_problem.is_empty() {
