@@ -117,6 +117,12 @@ test "a narrow screen says all that a wide one does, whatever the names and the 
   expect narrow.contains("Frenchhas13,needs{need.2}") and narrow.contains("[6]")
 }
 
+test "a save that failed is shown in half of an ordinary screen" {
+  var app = App.new(small_plan())
+  app.save_problem = "the disk is full"
+  expect type_keys(edit app, "\t1", (80, 12)).contains("Not saved: the disk is full")
+}
+
 test "it can be drawn on a screen of any size" {
   var app = App.new(small_plan())
   _ = type_keys(edit app, "\t" + end, (each(0, 1, 12, 13, 19, 200), each(0, 1, 6, 11, 60)))
