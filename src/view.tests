@@ -123,6 +123,19 @@ test "a save that failed is shown in half of an ordinary screen" {
   expect type_keys(edit app, "\t1", (80, 12)).contains("Not saved: the disk is full")
 }
 
+test "on any screen with room for them, the messages are shown whole" (
+  drawn: office.SmallDay,
+  columns: Columns,
+  spare_rows: office.Start,
+) {
+  var app = App.new(drawn.plan())
+  _ = type_keys(edit app, "\t")
+  app.notice = "Not printed: day-sheet.txt is one of the files that were loaded."
+  app.save_problem = "something else has changed roster.csv. Press r to load it."
+  shown = type_keys(edit app, "", (columns, 5 + spare_rows)).words().list().join(" ")
+  expect shown.replace("- ", "-").contains("{app.notice} Not saved: {app.save_problem}")
+}
+
 test "it can be drawn on a screen of any size" {
   var app = App.new(small_plan())
   _ = type_keys(edit app, "\t" + end, (each(0, 1, 12, 13, 19, 200), each(0, 1, 6, 11, 60)))
