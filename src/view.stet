@@ -16,8 +16,8 @@ const offer_keys: [Char] = ['1', '2', '3', '4', '5', '6']
 const offers_per_row = 3
 const offer_width = 26
 
-// These are the separator below the chart, and the list of keys.
-const rows_of_frame = 2
+const key_rows = 1
+const separator_rows = 1
 
 // Text that's been fitted to the screen's width.
 type Rows = List<List<Run>>
@@ -28,17 +28,21 @@ pub fn show(edit app: App) {
     heading = tui.wrap(title(app), columns)
     details = detail_rows(app, columns)
     messages = message_rows(app, columns)
-    room = rows - heading.size - details.size - messages.size - rows_of_frame
+    above_messages = max(rows - messages.size - key_rows, 0)
+    room = above_messages - heading.size - separator_rows - details.size
     wanted = app.plan.agents.size + chart.rows_besides_lanes
     height = min(wanted, max(room, chart.rows_besides_lanes + 1))
 
-    put(heading)
-    ui.canvas(height: :fixed(height), (edit frame) => chart.draw(edit frame, app))
-    ui.separator()
-    put(details)
-    ui.spacer()
+    // On a short screen this part is cut, so that a save that failed is still shown.
+    ui.column(height: :fixed(above_messages), () => {
+      put(heading)
+      ui.canvas(height: :fixed(height), (edit frame) => chart.draw(edit frame, app))
+      ui.separator()
+      put(details)
+    })
+
     put(messages)
-    ui.key_help()
+    ui.column(height: :fixed(key_rows), () => ui.key_help())
   })
 
   // A notice lasts until the next key.
