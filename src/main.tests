@@ -186,6 +186,19 @@ test "r loads new needs, and moves can still be undone" with scenarios {
   })
 }
 
+test "moves can still be undone when the new needs start earlier" with scenarios {
+  in_office(() => {
+    roster = roster_csv.replace("12:45,13:30", "11:30,13:30")
+    write_file("roster.csv", roster)
+    app = open_lanes()
+    press(app, "\t1", "Every line is covered")
+    write_file("needs.csv", needs_csv.replace("12:00,", "11:45,0,0,0\n12:00,"))
+    press(app, "r", "11:45-14:00")
+    press(app, "u", "Moved Mona's meal to 12:15")
+    expect read_file("roster.csv") == roster
+  })
+}
+
 test "r takes somebody else's roster, and later moves are saved in it" with scenarios {
   in_office(() => {
     app = open_lanes()
