@@ -1,5 +1,6 @@
 // A Session runs the view with no terminal.
 import ./office { small_plan }
+import ./roster as roster_file
 
 const up = "\x1b[A"
 const down = "\x1b[B"
@@ -244,6 +245,48 @@ test "whatever keys are pressed, breaks stay whole and in bounds, and can be put
 
   _ = type_keys(edit app, "u".repeat(typed.size))
   expect app.plan == loaded
+}
+
+test "whatever hours the needs are given, the same roster's moves can be undone" (
+  drawn: office.SmallDay,
+  earlier: clock.TimeOfDay,
+  later: office.Few,
+  has_wide_windows: Bool,
+  choices: [u8; 6],
+) {
+  keys: [Str] = ["\t", "\t<", "\t>", "\t1"]
+  hours = drawn.plan().hours()
+  text =
+    drawn.roster_csv().replace(",,,\n", if has_wide_windows { ",,00:00,24:00\n" } else { ",,,\n" })
+  var app = App.new(office.plan_from(text, idle_needs(hours.start, hours.end)))
+  for choice in choices { _ = type_keys(edit app, keys[choice % keys.size]) }
+
+  wider = idle_needs(hours.start + 96 - earlier % 80, hours.end + 96 + later)
+  app.replace_plan(
+    office.plan_from(roster_file.parse(text, hours).text_with(app.plan.agents), wider)
+  )
+  _ = type_keys(edit app, "u".repeat(choices.size))
+  expect app.plan == office.plan_from(text, wider)
+}
+
+fn idle_needs(from: Int, to: Int) -> Text {
+  var text = "time,arabic,english,french\n"
+  for quarter in from..to { text.add("{clock.label(quarter)},0,0,0\n") }
+  text
+}
+
+test "they can't once a shift, a break or a window has changed, since they might not fit" {
+  (was, now) = each(
+    ("Mona,shift,12:00", "Mona,shift,12:30"),
+    ("13:45,,,,", "13:45,,13:00,14:00,"),
+    ("Karim,shift", "Mona,rest,12:15,12:30,,,,\nKarim,shift"),
+    ("Mona,", "Muna,"),
+  )
+  var app = App.new(small_plan())
+  _ = type_keys(edit app, "\t1")
+  saved = office.roster_csv.replace("meal,12:15,12:45", "meal,13:15,13:45")
+  app.replace_plan(office.plan_from(saved.replace(was, now), office.needs_csv))
+  expect type_keys(edit app, "u").contains("There's nothing to undo.")
 }
 
 test "a digit does what the screen offered beside it" (drawn: office.SmallDay, tabs: office.Few) {
