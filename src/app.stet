@@ -1,7 +1,7 @@
 // The state of the interface, and what the team leader can do to it. There are no ports here.
 import ./agent { Agent, Break }
 import ./bottleneck
-import ./clock { Quarter }
+import ./clock { Quarter, Span }
 import ./offers { Offer }
 import ./plan { Plan, is_moved }
 
@@ -40,9 +40,26 @@ pub fn App.new(take plan: Plan) -> App {
 pub fn App.replace_plan(edit self, take plan: Plan) {
   require not plan.agents.is_empty()
 
-  if plan.agents != @plan.agents { @undo_moves.clear() }
+  if plan.agents.map(timetable) != @plan.agents.map(timetable) { @undo_moves.clear() }
+
+  // The needs may now begin on the other side of midnight, from which quarter hours are counted.
+  for edit move in @undo_moves {
+    move.start += plan.agents[move.lane].shift.start - @plan.agents[move.lane].shift.start
+  }
+
   @plan = plan
   @move_cursor(0, 0)
+}
+
+// An agent's times on the clock, with the part of the shift that each break may be in. Unlike the
+// Agent, this doesn't depend on the needs' hours.
+fn timetable(owner: Agent) -> List<Text> {
+  shift = owner.shift
+  ["{owner.name} {shift.text()}"] + owner.breaks.map(pause => {
+    window = pause.window else shift
+    allowed = Span { start: max(window.start, shift.start), end: min(window.end, shift.end) }
+    "{pause.kind.name} {pause.time.text()} within {allowed.text()}"
+  })
 }
 
 pub fn App.agent(self) -> read Agent { @plan.agents[@lane] }
