@@ -102,6 +102,17 @@ test "a change made elsewhere isn't overwritten, and the moves are printed inste
   })
 }
 
+test "moves that a spreadsheet's older copy has replaced aren't lost in silence" with scenarios {
+  in_office(() => {
+    app = open_lanes()
+    press(app, "\t1", "Every line is covered")
+    write_file("roster.csv", roster_csv)
+    app.type_text("q")
+    expect app.wait_for_exit(1s) == 1 and read_file("roster.csv") == roster_csv
+    expect app.terminal_output().contains("Mona,meal,13:15,13:45")
+  })
+}
+
 test "of two leaders who move a break at once, one is saved and the other is told" with scenarios {
   in_office(() => {
     (first, second) = (open_lanes(), open_lanes())
