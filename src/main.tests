@@ -113,6 +113,63 @@ test "moves that a spreadsheet's older copy has replaced aren't lost in silence"
   })
 }
 
+test "whichever copy is saved over the roster, she's told just if it lacks a move" with scenarios {
+  // Each step has its keys, and where Mona's meal and Omar's prayer then start.
+  steps: [(Str, Str, Str)] = [
+    ("", "12:15", "13:00"),
+    ("\t1", "13:15", "13:00"),
+    ("\t>", "13:15", "13:15"),
+    ("r", "13:15", "13:15"),
+    ("u", "13:15", "13:00"),
+    ("u", "12:15", "13:00"),
+  ]
+
+  last = each(0..steps.size)
+  (copied, reloads) = (each(0..=last), each(false, true))
+  in_office(() => {
+    app = open_lanes()
+    var copies = List<Text>()
+    for (keys, _, _) in steps[..=last] {
+      app.type_text(keys)
+      wait(1s)
+      copies.push(read_file("roster.csv") else panic("there's no roster"))
+    }
+
+    // It's been edited too, so that its agents and their breaks are in new places.
+    theirs = copies[copied].replace(
+      "Mona,shift",
+      "Nour,shift,12:00,13:00,Arabic,,,\nMona,rest,12:00,12:15,,,,\nMona,shift",
+    )
+    write_file("roster.csv", theirs)
+    lacks_meal = steps[copied].1 != steps[last].1
+    lacks_prayer = steps[copied].2 != steps[last].2
+    if reloads {
+      press(app, "r", "Loaded")
+      expect screen(app).contains("Mona's meal at {steps[last].1}") == lacks_meal
+      expect screen(app).contains("Omar's prayer at {steps[last].2}") == lacks_prayer
+    }
+
+    app.type_text("q")
+    is_printed = not reloads and (lacks_meal or lacks_prayer)
+    expect app.wait_for_exit(1s) == if is_printed { 1 } else { 0 }
+    expect app.terminal_output().contains("Mona,meal,{steps[last].1}") == is_printed
+    expect read_file("roster.csv") == theirs
+  })
+}
+
+test "moves are printed if the roster can no longer be read, unless there are none" with scenarios {
+  (has_moved, ending) = (each(false, true), each("q", "SIGTERM"))
+  in_office(() => {
+    app = open_lanes()
+    if has_moved { press(app, "\t1", "Every line is covered") }
+    write_file("roster.csv", "")
+    if ending == "q" { app.type_text("q") } else { app.signal(:term) }
+    expect app.wait_for_exit(1s)
+      == if ending == "SIGTERM" { 143 } else if has_moved { 1 } else { 0 }
+    expect app.terminal_output().contains("Mona,meal,") == has_moved
+  })
+}
+
 test "of two leaders who move a break at once, one is saved and the other is told" with scenarios {
   in_office(() => {
     (first, second) = (open_lanes(), open_lanes())
