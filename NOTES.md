@@ -48,5 +48,8 @@
   and nothing below it is read, so a break above it isn't checked against a shift below it.
 - A save that fails is shown, and tried again every 5 seconds. If it still fails at the end, the
   roster with its moves is printed, and the exit code is 1, unless a signal stopped the program.
-- If something else has changed the roster, `r` takes that version, and drops the unsaved moves. The
-  undo history goes too, unless the shifts and breaks are still those on the screen.
+- The same happens at the end if a break that was moved isn't at that time in the roster file any
+  more, or if there were moves and the file no longer loads. The file is left as it is.
+- If something else has changed the roster, `r` takes that version, and says which of the moves it
+  lacks, naming up to six. The undo history goes too, unless the shifts and breaks are still those
+  on the screen. Moves from before that aren't looked for again.

@@ -99,5 +99,6 @@ The proofs are about calls that return, so they don't rule out a panic.
   on a line until another wants them.
 - Speed. With 2,000 agents and a 24-hour day, a move takes about 0.2 s.
 
-Each save checks at run time that nothing else has changed the roster. That can't catch another
-program that writes in the same instant, or a spreadsheet that later saves its own older copy.
+Each save checks at run time that nothing else has changed the roster, though it can't see a program
+that writes in the same instant. If a spreadsheet saves an older copy over your moves, `r` names
+them, and quitting prints the roster with them. Nothing notices a copy that's saved after you quit.

@@ -1,4 +1,5 @@
 // The state of the interface, and what the team leader can do to it. There are no ports here.
+import unicode
 import ./agent { Agent, Break }
 import ./bottleneck
 import ./clock { Quarter, Span }
@@ -19,6 +20,8 @@ pub type App {
   pub request: Request? = none,
   // The moves that would take back those made so far, with the latest last.
   undo_moves: List<Move> = [],
+  // The lane and the index of each break that's been moved, even if that was undone.
+  moved_breaks: List<(Size, Size)> = [],
 }
 
 pub type Request = save | reload | print
@@ -40,7 +43,10 @@ pub fn App.new(take plan: Plan) -> App {
 pub fn App.replace_plan(edit self, take plan: Plan) {
   require not plan.agents.is_empty()
 
-  if plan.agents.map(timetable) != @plan.agents.map(timetable) { @undo_moves.clear() }
+  if plan.agents.map(timetable) != @plan.agents.map(timetable) {
+    @undo_moves.clear()
+    @moved_breaks.clear()
+  }
 
   // The needs may now begin on the other side of midnight, from which quarter hours are counted.
   for edit move in @undo_moves {
@@ -59,6 +65,24 @@ fn timetable(owner: Agent) -> List<Text> {
     window = pause.window else shift
     allowed = Span { start: max(window.start, shift.start), end: min(window.end, shift.end) }
     "{pause.kind.name} {pause.time.text()} within {allowed.text()}"
+  })
+}
+
+pub fn App.has_moved(self) -> Bool { not @moved_breaks.is_empty() }
+
+// Names each break that's been moved here, and that another roster doesn't have at the same time.
+pub fn App.moves_missing_from(self, others: [Agent]) -> List<Text> {
+  @moved_breaks.filter_map(((lane, index)) => {
+    owner = @plan.agents[lane]
+    pause = owner.breaks[index]
+    key = unicode.name_key(owner.name)
+    is_there = others.any(other => {
+      other.breaks.any(each => each.kind == pause.kind and each.time.text() == pause.time.text())
+        and unicode.name_key(other.name) == key
+    })
+
+    if is_there { return none }
+    "{owner.name}'s {pause.kind.name} at {clock.label(pause.time.start)}"
   })
 }
 
@@ -176,6 +200,7 @@ fn App.apply(edit self, move: Move) {
   before = @plan.total_shortage()
   @plan.move_break(move.lane, move.index, move.start) catch _ { panic("the time was allowed") }
   (@lane, @quarter) = (move.lane, move.start)
+  @moved_breaks.push_unique((move.lane, move.index))
   @request = :save
 
   kind = @agent().breaks[move.index].kind

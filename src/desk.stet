@@ -1,6 +1,7 @@
 // The team leader's files. Only this module reads or writes them.
 import io
 import ./agent { Agent }
+import ./clock { Span }
 import ./day_sheet
 import ./needs
 import ./plan { Plan }
@@ -38,11 +39,17 @@ fn load(paths: Paths, roster_text: Str) -> (Roster, Plan) {
     fail Trouble { message: "{paths.needs.display()}: {e.message}" }
   }
 
-  team = roster.parse(roster_text, wanted.hours) catch e {
-    fail Trouble { message: "{paths.roster.display()}: {e.message}" }
-  }
-
+  team = parse_roster(paths.roster, roster_text, wanted.hours)
   (team, Plan.new(wanted, team.agents))
+}
+
+fn parse_roster(path: Path, text: Str, hours: Span) -> Roster {
+  roster.parse(text, hours) catch e { fail Trouble { message: "{path.display()}: {e.message}" } }
+}
+
+// Returns the agents that the roster file has now, whoever saved it last.
+pub fn Desk.agents_on_file(self, hours: Span) -> List<Agent> {
+  parse_roster(@paths.roster, read(@paths.roster), hours).agents
 }
 
 pub fn Desk.roster_text(self, agents: [Agent]) -> Text { @roster.text_with(agents) }

@@ -25,6 +25,9 @@ Options is cli.Cli { roster as "ROSTER", needs as "NEEDS" }
 const time_to_stop = 5s
 const retry_interval = 5s
 
+// A longer list of lost moves would push the chart off the screen.
+const most_moves_named = 6
+
 type State { app: App, desk: Desk }
 
 fn State.save(edit self) {
@@ -34,9 +37,32 @@ fn State.save(edit self) {
 
 fn State.reload(edit self) {
   day = @desk.reload(@app.plan.agents) catch e { return @app.notice.add("Not loaded: {e.message}") }
+  lost = @app.moves_missing_from(day.agents)
   @app.replace_plan(day)
   @app.notice = "Loaded the roster and the needs again."
+  if not lost.is_empty() { @app.notice.add(" The roster lacks {describe(lost)}.") }
   @save()
+}
+
+// Fails unless the roster file has every move. A spreadsheet may have saved an older copy over
+// them.
+fn State.finish(edit self) {
+  @desk.save(@app.plan.agents) catch e { fail Trouble { message: "it wasn't saved: {e.message}" } }
+  if not @app.has_moved() { return }
+
+  on_file = @desk.agents_on_file(@app.plan.hours()) catch e {
+    fail Trouble { message: "your moves can't be found in the file: {e.message}" }
+  }
+
+  lost = @app.moves_missing_from(on_file)
+  if not lost.is_empty() {
+    fail Trouble { message: "something else has changed the file, which lacks {describe(lost)}" }
+  }
+}
+
+fn describe(lost: [Text]) -> Text {
+  more = if lost.size > most_moves_named { ", …" } else { "" }
+  "{lost.size} of your moves: {lost.first_items(most_moves_named).join(", ")}{more}"
 }
 
 fn State.print(edit self) {
@@ -85,9 +111,9 @@ fn run(options: Options) -> u8 {
   var state = State { app: App.new(day), desk: files }
   ending = run_on_screen(edit state)
 
-  state.desk.save(state.app.plan.agents) catch e {
+  state.finish() catch e {
     Console.print(state.desk.roster_text(state.app.plan.agents))
-    fail Trouble { message: "the roster is printed above, since it wasn't saved: {e.message}" }
+    fail Trouble { message: "the roster is printed above, since {e.message}" }
   }
 
   match ending {

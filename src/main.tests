@@ -144,9 +144,12 @@ test "whichever copy is saved over the roster, she's told just if it lacks a mov
     lacks_meal = steps[copied].1 != steps[last].1
     lacks_prayer = steps[copied].2 != steps[last].2
     if reloads {
-      press(app, "r", "Loaded")
-      expect screen(app).contains("Mona's meal at {steps[last].1}") == lacks_meal
-      expect screen(app).contains("Omar's prayer at {steps[last].2}") == lacks_prayer
+      app.type_text("r")
+      wait(1s)
+      said = screen(app).words().list().join(" ")
+      expect said.contains("Loaded")
+      expect said.contains("Mona's meal at {steps[last].1}") == lacks_meal
+      expect said.contains("Omar's prayer at {steps[last].2}") == lacks_prayer
     }
 
     app.type_text("q")
