@@ -173,6 +173,17 @@ test "moves are printed if the roster can no longer be read, unless there are no
   })
 }
 
+test "a note can't wipe the printed moves off the terminal" with scenarios {
+  in_office(() => {
+    write_file("roster.csv", roster_csv.replace("English,,,", "English,,,\x1b[2J"))
+    app = open_lanes()
+    write_file("roster.csv", roster_csv)
+    press(app, "\t1", "Not saved")
+    app.type_text("q")
+    expect app.wait_for_exit(1s) == 1 and screen(app).contains("Mona,meal,13:15,13:45")
+  })
+}
+
 test "of two leaders who move a break at once, one is saved and the other is told" with scenarios {
   in_office(() => {
     (first, second) = (open_lanes(), open_lanes())
