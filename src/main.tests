@@ -184,6 +184,19 @@ test "a note can't wipe the printed moves off the terminal" with scenarios {
   })
 }
 
+test "the printed roster keeps its text, and has nothing that a terminal acts on" with scenarios {
+  code = each(0..0xa0)
+  if code is 9 | 10 | 0x20..=0x7e { return }
+  in_office(() => {
+    write_file("roster.csv", roster_csv.replace("soup", "\u{200f}شوربة\t<{Char(u8(code))}>"))
+    app = open_lanes()
+    write_file("roster.csv", roster_csv)
+    app.type_text("\t1q")
+    expect app.wait_for_exit(1s) == 1
+    expect app.terminal_output().contains("Mona,meal,13:15,13:45,,,,\"\u{200f}شوربة\t<?>, again\"")
+  })
+}
+
 test "of two leaders who move a break at once, one is saved and the other is told" with scenarios {
   in_office(() => {
     (first, second) = (open_lanes(), open_lanes())
