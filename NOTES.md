@@ -48,6 +48,7 @@
   and nothing below it is read, so a break above it isn't checked against a shift below it.
 - A save that fails is shown, and tried again every 5 seconds. If it still fails at the end, the
   roster with its moves is printed, and the exit code is 1, unless a signal stopped the program.
+  A control character in it is printed as `?`.
 - The same happens at the end if a break that was moved isn't at that time in the roster file any
   more, or if there were moves and the file no longer loads. The file is left as it is.
 - If something else has changed the roster, `r` takes that version, and says which of the moves it

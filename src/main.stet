@@ -6,6 +6,7 @@ import io
 import screen_io { ScreenIo }
 import system
 import terminal
+import unicode
 import extra/term_ui as ui
 import ./app { App }
 import ./day_sheet
@@ -98,6 +99,17 @@ fn run_on_screen(edit state: State) -> ui.Ending {
   ending
 }
 
+// The leader's own columns may hold anything, and an escape code could wipe out what's printed.
+fn print_roster(text: Str) {
+  for line in text.lines() {
+    Console.print(
+      unicode
+        .split_where(line, char => char is '\0'..='\x08' | '\x0a'..='\x1f' | '\x7f'..='\u{9f}')
+        .join("?")
+    )
+  }
+}
+
 fn run(options: Options) -> u8 {
   (files, day) = desk.open(Paths { roster: options.roster.path(), needs: options.needs.path() })
   if options.print {
@@ -112,7 +124,7 @@ fn run(options: Options) -> u8 {
   ending = run_on_screen(edit state)
 
   state.finish() catch e {
-    Console.print(state.desk.roster_text(state.app.plan.agents))
+    print_roster(state.desk.roster_text(state.app.plan.agents))
     fail Trouble { message: "the roster is printed above, since {e.message}" }
   }
 
