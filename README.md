@@ -75,7 +75,8 @@ These hold of moves.
   the agent's other breaks. It changes that break's time and not its length. Every other break, and
   all windows, shifts, languages and needs, stay as they were. A refused move changes nothing.
 - A step earlier or later, an offer that's taken and an undo each make at most one such move, and
-  ask for it to be saved.
+  ask for it to be saved. A step goes to the nearest time that way that's allowed, if there is one,
+  and an undo goes to the latest time in its history.
 - The offers have each other time that's allowed, once, and no more. They're in order of shortage,
   and then of nearness. Taking one changes the day's shortage by just the amount in the offer.
 
@@ -87,12 +88,15 @@ These hold of the times in the roster, once each cell has been read as a time on
   window of up to 12 hours is, and nor is the whole day.
 - Wherever a break is moved, its two times are read back as that place, with the same window.
 
-The proofs are about calls that return, so they don't rule out a panic.
+The proofs are about calls that return, so they don't rule out a panic. They look up a line's need
+and an agent's languages just as the program does, so those lookups are only tested.
 
 ## What's only tested
 - Reading the files' text, which includes refusing a backward window and an agent with no language,
-  and finding the first mistake. So is which long windows are backward on a night's needs.
-- Saving and loading again, what each key calls, and that undo puts a break back where it was.
+  matching names, and finding the first mistake. So is which long windows are backward on a night's
+  needs.
+- Saving and loading again, noticing lost moves, what each key calls, and that undo's history has
+  the times that the breaks had.
 - Putting the plan on the screen and on paper, which includes turning shortages into minutes and
   showing the first six offers. Both are read back and compared with the plan on generated days.
 - Which lines a reason names, how else a shortage is shared between lines, and that an agent stays

@@ -68,6 +68,9 @@ pub fn Agent.new(name: Str, speaks: Languages, shift: Span) -> Agent {
 
 pub fn Agent.add_break(edit self, pause: Break) {
   claim @breaks == if succeeds { old @breaks + [pause] } else { old @breaks }
+  claim succeeds
+    == (is_in_bounds(pause.time.start, pause.time.end, @shift, pause.window)
+      and every other in old @breaks { is_clear_of(pause.time.start, pause.time.end, other) })
 
   if @refusal(pause, replacing: none) is some(reason) { fail reason }
   @breaks.push(pause)
@@ -119,6 +122,10 @@ fn Agent.refusal(self, pause: Break, replacing: Size?) -> Refusal? {
 
 // Returns the index of the break that the agent is on then.
 pub fn Agent.break_at(self, quarter: Quarter) -> Size? {
+  claim every index, pause in @breaks {
+    (result == index) == (pause.time.start <= quarter < pause.time.end)
+  }
+
   @breaks.find_where(pause => pause.time.has(quarter))
 }
 

@@ -1,6 +1,6 @@
 // The state of the interface, and what the team leader can do to it. There are no ports here.
 import unicode
-import ./agent { Agent, Break }
+import ./agent { Agent, Break, has_room }
 import ./bottleneck
 import ./clock { Quarter, Span }
 import ./offers { Offer }
@@ -145,9 +145,29 @@ const nothing_selected = "There's no break under the cursor. Tab selects one."
 pub fn App.nudge(edit self, direction: Direction) {
   claim moves_at_most_one(old self, self)
 
+  // If any time that way is allowed, the break goes that way, and no further than that time.
+  claim if (old self).agent().break_at(old @quarter) is some(index) {
+    was = (old self).agent().breaks[index].time.start
+    now = @plan.agents[old @lane].breaks[index].time.start
+    every start: Quarter {
+      if has_room((old self).agent(), index, start) {
+        match direction {
+          :earlier => start >= was or start <= now < was
+          :later => start <= was or was < now <= start
+        }
+      }
+    }
+  }
+
   index = @agent().break_at(@quarter) else return @notice.add(nothing_selected)
   pause = @agent().breaks[index]
   for distance in 1..@agent().shift.length() {
+    invariant every tried: Quarter {
+      if 0 < (tried - pause.time.start) * direction.step < distance {
+        not has_room(@agent(), index, tried)
+      }
+    }
+
     start = pause.time.start + distance * direction.step
     if @agent().move_refusal(index, start) is none { return @move_selected(index, start) }
   }
@@ -190,6 +210,14 @@ fn App.move_selected(edit self, index: Size, start: Quarter) {
 
 pub fn App.undo(edit self) {
   claim moves_at_most_one(old self, self)
+
+  // The latest move in the history is made, and is taken out of it.
+  claim if (old @undo_moves).last() is some(move) {
+    @plan.agents[move.lane].breaks[move.index].time.start == move.start
+      and old @undo_moves == @undo_moves + [move]
+  } else {
+    @plan == old @plan
+  }
 
   move = @undo_moves.pop() else return @notice.add("There's nothing to undo.")
   @apply(move)
