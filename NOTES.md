@@ -11,9 +11,19 @@
 - **Is a window from 21:00 to 09:00 a night, or a day that's written backward?** Up to 12 hours,
   it's taken as written. A longer one that reaches outside the needs' hours is refused as backward
   if it passes midnight, or if it leaves the shift and comes round into it again. So is a window
-  whose two times are the same, though 00:00 to 24:00 is a whole day.
+  whose two times are the same, though 00:00 to 24:00 is a whole day on any shift. So 19:00 to
+  07:30 on needs of 20:00-08:00 has to be written as 20:00 to 07:30, and the message says so. Taking
+  every window as written would load it, but a backward one would then protect next to nothing.
 - **Can an agent work two shifts in a day?** The brief speaks of "each agent's shift", so a second
-  one is refused.
+  one is refused. Needs of 00:00-24:00 therefore can't have a shift from 22:00 to 06:00, whole or in
+  two parts.
+- **Does a shift from 00:00 to 00:00 ever mean a day off?** On needs of 24 hours from that time, it's
+  taken as 24 hours on duty, which would hide shortages if it does. On other needs it's refused.
+- **Are "Abdel Rahman" and "AbdelRahman" one agent?** They're taken as two, as other spellings are,
+  so a shift under each is counted twice. Ignoring spaces would catch that, and would refuse two
+  people whose names differ only so.
+- **Should `r` make her moves again in a roster that lacks them?** It only names them, since the
+  file's times may be a colleague's decision.
 
 ## Rules that must always hold
 1. An agent covers one line at a time, in a language they speak, and only while on shift and not
@@ -38,11 +48,15 @@
 - The offers are the six best for coverage, nearest first among equals, even if they're worse than
   the present time. A meal is offered any hour of the shift, unless it's given a window.
 - `<` and `>` hop over the agent's other breaks.
+- `n` goes to the topmost break whose owner could help, even if that break has no other time.
+- Text wraps on a narrow screen. On a short one, the offers and the details are cut before a message
+  is, and the digits still work.
 - Every shift has to be within the hours of the needs, since no need is assumed to be 0. A window
   may reach outside them, and one that opens before the day is shown as opening with it.
 - If a window is at both ends of a long shift, as 23:00 to 00:30 is of 00:00 to 24:00, its break
   stays at the end where the roster has it.
-- Names that differ only in case, spacing or invisible marks are the same agent.
+- Names that differ only in case, invisible marks, or the kind and number of spaces between their
+  words are the same agent.
 - A file with a mistake is refused whole, with the row of the first one. At the start, that exits
   with 1, and at `r` it leaves the day as it was. Where a file stops being CSV, the line is given
   and nothing below it is read, so a break above it isn't checked against a shift below it.

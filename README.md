@@ -101,7 +101,8 @@ and an agent's languages just as the program does, so those lookups are only tes
   showing the first six offers. Both are read back and compared with the plan on generated days.
 - Which lines a reason names, how else a shortage is shared between lines, and that an agent stays
   on a line until another wants them.
-- Speed. With 2,000 agents and a 24-hour day, a move takes about 0.2 s.
+- Speed. With 2,000 agents and a 24-hour day, a move takes about 0.2 s. That grows faster than the
+  team does, to about 6 s with 8,000.
 
 Each save checks at run time that nothing else has changed the roster, though it can't see a program
 that writes in the same instant. If a spreadsheet saves an older copy over your moves, `r` names

@@ -123,7 +123,8 @@ pub fn App.select_previous_break(edit self) {
   (@lane, @quarter) = previous else return
 }
 
-// Goes to the next quarter hour that's short, and to a break there that's worth moving, if any is.
+// Goes to the next quarter hour that's short, and to the first break there that causes it, if any
+// does.
 pub fn App.select_next_shortage(edit self) {
   hours = @plan.hours()
   for ahead in 1..=hours.length() {

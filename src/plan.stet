@@ -172,6 +172,7 @@ pub fn Plan.total_shortage(self) -> Int {
 
   var total = 0
   for quarter in @hours().start..@hours().end {
+    // No quarter hour's shortage is below 0, so one can't cancel another's.
     invariant total >= 0
       and (total == 0) == every each in @hours().start..quarter {
         cover.total_unmet(@needs.at(each), @lines_at(each)) == 0
