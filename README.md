@@ -84,8 +84,8 @@ These hold of the times in the roster, once each cell has been read as a time on
 - A window holds no time that wasn't asked for. It closes when it was asked to, and opens when it
   was asked to or with the day. One from 00:00 to 24:00 is all of the needs' hours.
 - A window whose two times are the same is backward. So is one whose times are out of order by less
-  than 12 hours, if the needs don't pass midnight and it doesn't run from 24:00 or to 00:00. No other
-  window of up to 12 hours is, and nor is the whole day.
+  than 12 hours, if the needs don't pass midnight and it doesn't run from 24:00 or to 00:00. No
+  other window of up to 12 hours is, and nor is the whole day.
 - Wherever a break is moved, its two times are read back as that place, with the same window.
 
 The proofs are about calls that return, so they don't rule out a panic. They look up a line's need
