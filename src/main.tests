@@ -4,6 +4,7 @@ import server/scenarios {
   CommandResult, HostProcess, becomes_true, main_host, read_file, run_command, start_command, wait,
   write_file,
 }
+import ./clock
 import ./office { needs_csv, roster_csv }
 
 fn in_office(story: fn()) {
@@ -146,7 +147,7 @@ test "whichever copy is saved over the roster, she's told just if it lacks a mov
     if reloads {
       app.type_text("r")
       wait(1s)
-      said = screen(app).words().list().join(" ")
+      said = screen_words(app)
       expect said.contains("Loaded")
       expect said.contains("Mona's meal at {steps[last].1}") == lacks_meal
       expect said.contains("Omar's prayer at {steps[last].2}") == lacks_prayer
@@ -349,5 +350,73 @@ test "p doesn't write over a file that was loaded" with scenarios {
     write_file("day-sheet.txt", needs_csv)
     press(start_command("roster.csv day-sheet.txt", has_terminal: true), "p", "Not printed")
     expect read_file("day-sheet.txt") == needs_csv
+  })
+}
+
+fn roster_of(rows: [Str]) -> Text {
+  "agent,activity,from,to,languages,window_from,window_to\n{rows.join("\n")}\n"
+}
+
+// Writes needs that are the same in each quarter hour.
+fn write_needs(from_hour: Int, to_hour: Int, need: Str = "1,0,0") {
+  var text = "time,arabic,english,french\n"
+  for quarter in from_hour * 4..to_hour * 4 { text.add("{clock.label(quarter)},{need}\n") }
+  write_file("needs.csv", text)
+}
+
+fn print_day(rows: [Str]) -> CommandResult {
+  write_file("roster.csv", roster_of(rows))
+  run_command("--print roster.csv needs.csv")
+}
+
+fn refused(message: Str) -> CommandResult {
+  CommandResult { exit_code: 1, stderr: "lanes: roster.csv: {message}\n" }
+}
+
+// The screen as one line, for messages that wrap.
+fn screen_words(app: HostProcess) -> Text { screen(app).words().list().join(" ") }
+
+const mona_by_day = "Mona,shift,08:00,16:00,Arabic,,"
+const day_off = "row 3: from and to are the same time. Leave out an agent who has the day off"
+
+test "a day off that's written as a shift is refused" with scenarios {
+  (from_hour, to_hour, times) = each(
+    (0, 24, "00:00,00:00"),
+    (0, 24, "24:00,00:00"),
+    (0, 24, "24:00,24:00"),
+    (0, 24, "0:00,00:00:00"),
+    (8, 20, "00:00,00:00"),
+    (6, 30, "06:00,06:00"),
+  )
+  in_office(() => {
+    write_needs(from_hour, to_hour)
+    expect print_day([mona_by_day, "Karim,shift,{times},Arabic,,"]) == refused(day_off)
+  })
+}
+
+test "at r, a day off hides no shortage, and 00:00 to 24:00 is a whole day" with scenarios {
+  in_office(() => {
+    write_needs(0, 24)
+    write_file("roster.csv", roster_of([mona_by_day]))
+    app = start_command("roster.csv needs.csv", has_terminal: true)
+    press(app, "", "Short by 960 agent-minutes")
+
+    write_file("roster.csv", roster_of([mona_by_day, "Karim,shift,00:00,00:00,Arabic,,"]))
+    press(app, "r", "Not loaded")
+    expect screen_words(app).contains("Not loaded: roster.csv: {day_off}")
+    expect screen(app).contains("Short by 960 agent-minutes")
+
+    write_file("roster.csv", roster_of([mona_by_day, "Karim,shift,16:00,00:00,Arabic,,"]))
+    press(app, "r", "Short by 480 agent-minutes")
+    write_file("roster.csv", roster_of([mona_by_day, "Karim,shift,00:00,24:00,Arabic,,"]))
+    press(app, "r", "Every line is covered")
+  })
+}
+
+test "a break from a time to the same time is refused, with no word of a day off" with scenarios {
+  in_office(() => {
+    write_needs(0, 24)
+    expect print_day(["Karim,shift,00:00,24:00,Arabic,,", "Karim,meal,00:00,00:00,,,"])
+      == refused("row 3: from and to are the same time")
   })
 }
