@@ -139,9 +139,29 @@ fn read_languages(row: Row) -> Languages {
 }
 
 fn read_time(row: Row, hours: Span) -> Span {
+  claim if row.reading("from") returns from and row.reading("to") returns to and succeeds {
+    hours.contains(result) and is_written_as(result, from, to)
+  }
+
+  // Nothing that fits is refused. A move that ends at midnight is saved with 00:00, and fits too.
+  claim if row.reading("from") returns from and row.reading("to") returns to {
+    every meant: Span {
+      if hours.length() <= 96 and hours.contains(meant) and is_written_as(meant, from, to) {
+        succeeds and result == meant
+      }
+    }
+  }
+
   hours.between(row.time("from"), row.time("to")) else fail row.mistake(
     "{row.cell("from")}-{row.cell("to")} isn't within the needs' hours, {hours.text()}"
   )
+}
+
+// It starts at `from`, and lasts just as long as the clock takes to reach `to`. A Span is never
+// empty, so none is written from a time to that same time.
+spec fn is_written_as(time: Span, from: Int, to: Int) -> Bool {
+  time.start % 96 == from % 96
+    and time.end - time.start == if from <= to { to - from } else { 96 - from + to }
 }
 
 fn has_window(row: Row) -> Bool {

@@ -5,8 +5,8 @@ const heading = "agent,activity,from,to,languages,window_from,window_to\n"
 const shift = "Mona,shift,09:00,17:00,Arabic French,,\n"
 const day = Span { start: 32, end: 80 }  // 08:00-20:00
 
-fn mistake_in(rows: Str) -> Text {
-  _ = parse(heading + rows, day) catch e { return e.message }
+fn mistake_in(rows: Str, hours: Span = day) -> Text {
+  _ = parse(heading + rows, hours) catch e { return e.message }
   "none"
 }
 
@@ -161,6 +161,30 @@ test "so is a shift" {
     (",shift,09:00,12:00,Arabic,,", "the agent has no name"),
   )
   expect mistake_in(row) == "row 2: {message}"
+}
+
+test "on any day, a shift or a break from a time to that same time is refused" {
+  opens = each(0..96)
+  hours = Span { start: opens, end: opens + each(1, 48, 96) }
+  (first, next) = (clock.label(opens), clock.label(opens + 1))
+  same: [Text] = ["{first},{first}:00", "{next},{next}", "24:00,0:00", "24:00,24:00"]
+  for times in same {
+    expect mistake_in("A,rest,{first},{next},,,\nA,shift,{times},French,,", hours)
+      == "row 3: from and to are the same time. Leave out an agent who has the day off"
+    expect mistake_in("A,rest,{times},,,\nA,shift,{first},{next},French,,", hours)
+      == "row 2: from and to are the same time"
+  }
+}
+
+test "00:00 to 24:00 is a whole day, which only fits needs of those hours" {
+  rows = "{heading}A,shift,00:00,24:00,French,,\nA,coaching,0:00,24:00:00,,,"
+  whole = Span { start: 0, end: 96 }
+  owner = parse(rows, whole).agents[0]
+  expect owner.shift == whole and owner.breaks[0].time == whole
+
+  other = each(day, Span { start: 0, end: 95 }, Span { start: 24, end: 120 })
+  expect mistake_in("A,shift,00:00,24:00,French,,", other)
+    == "row 2: 00:00-24:00 isn't within the needs' hours, {other.text()}"
 }
 
 expect mistake_in(shift + "Mona,meal,12:00,12:30,,,\nMona,rest,12:15,12:30,,,")
