@@ -17,9 +17,6 @@
 - **Can an agent work two shifts in a day?** The brief speaks of "each agent's shift", so a second
   one is refused. Needs of 00:00-24:00 therefore can't have a shift from 22:00 to 06:00, whole or in
   two parts.
-- **Does a shift from 00:00 to 00:00 ever mean a day off?** On needs of 24 hours from that time,
-  it's taken as 24 hours on duty, which would hide shortages if it does. On other needs it's
-  refused.
 - **Are "Abdel Rahman" and "AbdelRahman" one agent?** They're taken as two, as other spellings are,
   so a shift under each is counted twice. Ignoring spaces would catch that, and would refuse two
   people whose names differ only so.
@@ -38,6 +35,7 @@
    changes.
 7. Everyone who's available is on a line. A needed line only goes unanswered if each of its
    available speakers is alone on another needed line.
+8. A shift from a time to that same time never covers a line.
 
 ## Other rules
 - Coaching takes an agent off the lines, and moves as any break does.

@@ -58,6 +58,11 @@ The roster has a row for each agent's `shift`, and one for each `meal`, `prayer`
     Mona,shift,12:00,12:45,Arabic French,,
     Mona,prayer,12:15,12:30,,12:00,12:30
 
+### Limits
+- **Days off.** Leave out an agent who has the day off, and their breaks. A shift or a break whose
+  two times are the same on the clock, such as 00:00 to 00:00 or 06:00 to 06:00, is refused. The one
+  exception is 00:00 to 24:00, which is a whole day, on needs of those hours.
+
 ## What's proved
 These hold of the plan from which the screen and the sheet are drawn.
 - An agent is on one line at most, speaks its language, and is on shift and not on a break.
@@ -81,6 +86,8 @@ These hold of moves.
   and then of nearness. Taking one changes the day's shortage by just the amount in the offer.
 
 These hold of the times in the roster, once each cell has been read as a time on the clock.
+- A shift's or a break's row is read as starting at `from`, and lasting until the clock reaches `to`.
+  Its times are refused just if that's no time at all, or isn't within the needs' hours.
 - A window holds no time that wasn't asked for. It closes when it was asked to, and opens when it
   was asked to or with the day. One from 00:00 to 24:00 is all of the needs' hours.
 - A window whose two times are the same is backward. So is one whose times are out of order by less

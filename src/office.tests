@@ -107,6 +107,15 @@ pub fn SmallDay.roster_csv(self) -> Text {
 
 fn cells(span: Span) -> Text { span.text().replace("-", ",") }
 
+// The longest shift that has that quarter hour, and its two cells. Only one from 00:00 to 24:00 can
+// last for a whole day.
+pub fn longest_shift(hours: Span, including: Int) -> (Span, Text) {
+  if hours == (Span { start: 0, end: 96 }) { return (hours, "00:00,24:00") }
+  start = max(hours.start, including - 94)
+  worked = Span { start, end: min(hours.end, start + 95) }
+  (worked, cells(worked))
+}
+
 // As `plan`, but loaded from `roster_csv`, so that everyone has a language.
 pub fn SmallDay.loaded(self) -> Plan {
   wanted = @plan().needs

@@ -152,6 +152,12 @@ fn read_time(row: Row, hours: Span) -> Span {
     }
   }
 
+  is_whole_day = row.reading("from") == 0 and row.reading("to") == clock.quarters_per_day
+  if row.time("from") == row.time("to") and not is_whole_day {
+    advice = if is_shift(row) { ". Leave out an agent who has the day off" } else { "" }
+    fail row.mistake("from and to are the same time{advice}")
+  }
+
   hours.between(row.time("from"), row.time("to")) else fail row.mistake(
     "{row.cell("from")}-{row.cell("to")} isn't within the needs' hours, {hours.text()}"
   )

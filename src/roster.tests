@@ -95,15 +95,15 @@ test "any window that's refused is refused in true words, and its part in the sh
   to: TimeOfDay,
 ) {
   hours = Span { start: opens, end: opens + last + 1 }
+  (worked, cells) = office.longest_shift(hours, including: opens)
   is_asked = List.filled_by(
-    hours.length(),
+    worked.length(),
     at => (opens + at - from).floor_mod(96) < (to - from).floor_mod(96),
   )
   first = is_asked.find(true) else return
   start = opens + first
-  end = start + (is_asked[first..].find(false) else hours.length() - first)
-  rows = "{heading}A,shift,{hours.text().replace("-", ",")},French,,\n"
-    + "A,rest,{clock.label(start)},{clock.label(start + 1)},,"
+  end = start + (is_asked[first..].find(false) else worked.length() - first)
+  rows = "{heading}A,shift,{cells},French,,\nA,rest,{clock.label(start)},{clock.label(start + 1)},,"
   _ = parse("{rows}{clock.label(from)},{clock.label(to)}", hours) catch e {
     // The order of two times only settles it on a day that doesn't pass midnight.
     if e.message.ends_with("must be after window_from") {
@@ -122,13 +122,14 @@ test "on any day, a break can be moved just within the window that was written" 
   opens = each(0, 48, 88, 95)
   hours = Span { start: opens, end: opens + each(8, 48, 96) }
   start = each(hours.start, hours.start + 3, hours.end - 1)
-  rows = "A,shift,{hours.text().replace("-", ",")},French,,\n"
-    + "A,rest,{clock.label(start)},{clock.label(start + 1)},,"
+  (worked, cells) = office.longest_shift(hours, including: start)
+  rows = "A,shift,{cells},French,,\nA,rest,{clock.label(start)},{clock.label(start + 1)},,"
   for (before, after) in [(0, 1), (2, 5), (47, 1), (0, 48), (20, 28)] {
     (from, to) = ((start + 96 - before) % 96, (start + after) % 96)
     owner = parse(heading + rows + "{clock.label(from)},{clock.label(to)}", hours).agents[0]
     for moved in hours.start..hours.end {
-      expect (owner.move_refusal(0, moved) is none) == (start - before <= moved < start + after)
+      expect (owner.move_refusal(0, moved) is none)
+        == (worked.has(moved) and start - before <= moved < start + after)
     }
   }
 }
@@ -141,7 +142,7 @@ test "a break that breaks a rule is refused" {
       "Mona's prayer is outside its protected window, 12:00-13:00",
     ),
     ("Mona,meal,12:30,12:00,,,", "12:30-12:00 isn't within the needs' hours, 08:00-20:00"),
-    ("Mona,meal,12:00,12:00,,,", "12:00-12:00 isn't within the needs' hours, 08:00-20:00"),
+    ("Mona,meal,12:00,12:00,,,", "from and to are the same time"),
     ("Muna,meal,12:00,12:30,,,", "Muna has no shift"),
     ("Mona,nap,12:00,12:30,,,", "activity must be shift, meal, prayer, coaching or rest"),
   )
@@ -249,10 +250,11 @@ test "any times are either read as written or refused" (
   rows =
     "A,shift,{cells[0]},{cells[1]},French,,\nA,meal,{cells[2]},{cells[3]},,{cells[4]},{cells[5]}"
   roster = parse(heading + rows, Span { start: opens, end: opens + last + 1 }) catch _ {
-    expect not (is_in_order and rising[2] < rising[3] and cells[4] != cells[5])
+    expect not (is_in_order and [0, 2, 4].all(at => cells[at] != cells[at + 1]))
     return
   }
 
+  expect cells[0] != cells[1] and cells[2] != cells[3]
   expect roster.agents[0].shift.text() == "{cells[0]}-{cells[1]}"
   expect roster.agents[0].breaks[0].time.text() == "{cells[2]}-{cells[3]}"
   window = roster.agents[0].breaks[0].window else panic("it was given a window")
