@@ -420,3 +420,45 @@ test "a break from a time to the same time is refused, with no word of a day off
       == refused("row 3: from and to are the same time")
   })
 }
+
+test "a name that's written with and without a space doesn't cover two lines" with scenarios {
+  in_office(() => {
+    write_needs(12, 14, need: "1,1,0")
+    shift = "shift,12:00,14:00,Arabic English,,"
+    expect print_day(["Abdel Rahman,{shift}", "AbdelRahman,{shift}"])
+      == refused("row 3: AbdelRahman already has a shift")
+    expect print_day(["عبد الرحمن,{shift}", "عبدالرحمن,{shift}"])
+      == refused("row 3: عبدالرحمن already has a shift")
+
+    two = print_day(["Abdel Rahman,{shift}", "Abdel-Rahman,{shift}"])
+    expect two.exit_code == 0 and two.stdout.contains("Every line is covered")
+    expect two.stdout.lines().has("Abdel Rahman") and two.stdout.lines().has("Abdel-Rahman")
+  })
+}
+
+test "a break under the other spelling is his, and is saved as it was spelled" with scenarios {
+  in_office(() => {
+    write_needs(12, 14)
+    shift = "Abdel Rahman,shift,12:00,14:00,Arabic,,"
+    expect print_day(["Abdelrahman,meal,12:00,12:30,,,", shift]) == CommandResult {
+      stdout: """
+        Break lanes for 12:00-14:00
+
+        Abdel Rahman
+          Shift 12:00-14:00, speaks Arabic
+          12:00-12:30  MEAL
+          12:30-14:00  Arabic calls
+
+        Short by 30 agent-minutes
+          12:00-12:30  Arabic is 1 short
+
+        """,
+    }
+
+    app = open_lanes()
+    press(app, ">", "Abdel Rahman: meal 12:15-12:45")
+    expect read_file("roster.csv") == roster_of(["Abdelrahman,meal,12:15,12:45,,,", shift])
+    app.type_text("q")
+    expect app.wait_for_exit(1s) == 0
+  })
+}
