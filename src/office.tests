@@ -121,3 +121,30 @@ pub fn SmallDay.loaded(self) -> Plan {
   wanted = @plan().needs
   Plan.new(wanted, roster.parse(@roster_csv(), wanted.hours).agents)
 }
+
+// Each of these is another agent, however little their names differ.
+pub table Person | letters: Str {
+  abdel          | "AbdelRahman"
+  abdul          | "AbdulRahman"
+  hyphenated     | "Abdel-Rahman"
+  in_arabic      | "عبدالرحمن"
+}
+
+pub table Space | text: Str {
+  plain         | " "
+  tab           | "\t"
+  no_break      | "\u{a0}"
+  narrow        | "\u{202f}"
+  wide          | "\u{3000}"
+  zero_width    | "\u{200b}"
+}
+
+// Spaces to put in a name, each with the number of letters that come before it.
+pub type Spacing = List<(u8, Space)>
+
+pub fn Person.spelled(self, spacing: Spacing) -> Text {
+  var pieces = @letters.char_list().map(char => "{char}")
+  pieces.push("")
+  for (after, space) in spacing { pieces[after % pieces.size].insert(0, space.text) }
+  pieces.join("")
+}

@@ -1,5 +1,5 @@
 import ./clock { TimeOfDay }
-import ./office
+import ./office { Person, Spacing }
 
 const heading = "agent,activity,from,to,languages,window_from,window_to\n"
 const shift = "Mona,shift,09:00,17:00,Arabic French,,\n"
@@ -47,6 +47,24 @@ test "a space of any kind is the same in a name, a heading or a list of language
   plain = space.replace("\u{200f}", "")
   expect parse(heading.replace(",", "{plain},") + shift.replace(" ", plain), day).agents
     == parse(heading + shift, day).agents
+}
+
+test "two rows are one agent's just if their names have the same letters, whatever the spaces" (
+  first: Spacing,
+  second: Spacing,
+) {
+  for person in Person.all {
+    own = "{person.spelled(first)},shift,09:00,17:00,Arabic,,\n"
+    for other in Person.all {
+      again = mistake_in("{own}{other.spelled(second)},shift,09:00,17:00,English,,")
+      meal = mistake_in("{other.spelled(second)},meal,12:00,12:30,,,\n{own}")
+      if other == person {
+        expect again.ends_with("already has a shift") and meal == "none"
+      } else {
+        expect again == "none" and meal.ends_with("has no shift")
+      }
+    }
+  }
 }
 
 test "a window can reach outside the day, but can't be backward or half given" {

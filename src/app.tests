@@ -1,0 +1,27 @@
+import ./office { Person, Spacing }
+
+fn plan_of(rows: Str) -> Plan {
+  office.plan_from(
+    "agent,activity,from,to,languages,window_from,window_to\n{rows}",
+    office.needs_csv,
+  )
+}
+
+fn with_meal(name: Str, times: Str) -> Plan {
+  plan_of("{name},shift,12:00,14:00,Arabic,,\n{name},meal,{times},,,")
+}
+
+test "however the spaces in a name change, its move is still there, and can be undone" (
+  person: Person,
+  before: Spacing,
+  after: Spacing,
+) {
+  var app = App.new(with_meal(person.spelled(before), "12:00,12:30"))
+  app.nudge(:later)
+  theirs = with_meal(person.spelled(after), "12:15,12:45")
+  expect app.moves_missing_from(theirs.agents).is_empty()
+
+  app.replace_plan(theirs)
+  app.undo()
+  expect app.plan == with_meal(person.spelled(after), "12:00,12:30")
+}
