@@ -17,9 +17,6 @@
 - **Can an agent work two shifts in a day?** The brief speaks of "each agent's shift", so a second
   one is refused. Needs of 00:00-24:00 therefore can't have a shift from 22:00 to 06:00, whole or in
   two parts.
-- **Are "Abdel Rahman" and "AbdelRahman" one agent?** They're taken as two, as other spellings are,
-  so a shift under each is counted twice. Ignoring spaces would catch that, and would refuse two
-  people whose names differ only so.
 - **Should `r` make her moves again in a roster that lacks them?** It only names them, since the
   file's times may be a colleague's decision.
 
@@ -36,6 +33,7 @@
 7. Everyone who's available is on a line. A needed line only goes unanswered if each of its
    available speakers is alone on another needed line.
 8. A shift from a time to that same time never covers a line.
+9. Spaces in a name never make one agent into two.
 
 ## Other rules
 - Coaching takes an agent off the lines, and moves as any break does.
@@ -54,8 +52,8 @@
   may reach outside them, and one that opens before the day is shown as opening with it.
 - If a window is at both ends of a long shift, as 23:00 to 00:30 is of 00:00 to 24:00, its break
   stays at the end where the roster has it.
-- Names that differ only in case, invisible marks, or the kind and number of spaces between their
-  words are the same agent.
+- Names are compared in the same way at `r` and at the end as within the roster, so a change of case
+  or spaces loses no move and no undo history. A mistake in a row has that row's spelling.
 - A file with a mistake is refused whole, with the row of the first one. At the start, that exits
   with 1, and at `r` it leaves the day as it was. Where a file stops being CSV, the line is given
   and nothing below it is read, so a break above it isn't checked against a shift below it.

@@ -62,6 +62,10 @@ The roster has a row for each agent's `shift`, and one for each `meal`, `prayer`
 - **Days off.** Leave out an agent who has the day off, and their breaks. A shift or a break whose
   two times are the same on the clock, such as 00:00 to 00:00 or 06:00 to 06:00, is refused. The one
   exception is 00:00 to 24:00, which is a whole day, on needs of those hours.
+- **Names.** Case, spaces and invisible marks don't count, so "Abdel Rahman" and "Abdelrahman" are
+  one agent. The screen and the sheet spell him as his shift's row does, and a save keeps each row's
+  own spelling. Any other, such as "Abdel-Rahman" or "Abdul Rahman", is another agent, so use the
+  same letters in all of his rows. If two people share a name, add a family name or a number.
 
 ## What's proved
 These hold of the plan from which the screen and the sheet are drawn.

@@ -1,4 +1,5 @@
 // An agent's shift and breaks, and the rules for moving a break.
+import unicode
 import ./clock { Quarter, Span }
 import ./language { Languages }
 
@@ -65,6 +66,9 @@ pub fn Refusal.text(self) -> Text {
 pub fn Agent.new(name: Str, speaks: Languages, shift: Span) -> Agent {
   Agent { name, speaks, shift, breaks: [] }
 }
+
+// Two names are the same agent's just if they have the same key, which ignores case and spaces.
+pub fn name_key(name: Str) -> Text { unicode.name_key(unicode.words(name).join("")) }
 
 pub fn Agent.add_break(edit self, pause: Break) {
   claim @breaks == if succeeds { old @breaks + [pause] } else { old @breaks }

@@ -1,6 +1,5 @@
 // The state of the interface, and what the team leader can do to it. There are no ports here.
-import unicode
-import ./agent { Agent, Break, has_room }
+import ./agent { Agent, Break, has_room, name_key }
 import ./bottleneck
 import ./clock { Quarter, Span }
 import ./offers { Offer }
@@ -58,10 +57,10 @@ pub fn App.replace_plan(edit self, take plan: Plan) {
 }
 
 // An agent's times on the clock, with the part of the shift that each break may be in. Unlike the
-// Agent, this doesn't depend on the needs' hours.
+// Agent, this doesn't depend on the needs' hours, or on the name's case and spaces.
 fn timetable(owner: Agent) -> List<Text> {
   shift = owner.shift
-  ["{owner.name} {shift.text()}"] + owner.breaks.map(pause => {
+  ["{name_key(owner.name)} {shift.text()}"] + owner.breaks.map(pause => {
     window = pause.window else shift
     allowed = Span { start: max(window.start, shift.start), end: min(window.end, shift.end) }
     "{pause.kind.name} {pause.time.text()} within {allowed.text()}"
@@ -75,10 +74,10 @@ pub fn App.moves_missing_from(self, others: [Agent]) -> List<Text> {
   @moved_breaks.filter_map(((lane, index)) => {
     owner = @plan.agents[lane]
     pause = owner.breaks[index]
-    key = unicode.name_key(owner.name)
+    key = name_key(owner.name)
     is_there = others.any(other => {
       other.breaks.any(each => each.kind == pause.kind and each.time.text() == pause.time.text())
-        and unicode.name_key(other.name) == key
+        and name_key(other.name) == key
     })
 
     if is_there { return none }

@@ -1,6 +1,6 @@
 // The roster file, which has a row for each shift and a row for each break.
 import unicode
-import ./agent { Agent, Break, Kind }
+import ./agent { Agent, Break, Kind, name_key }
 import ./clock { Span }
 import ./language { Language, Languages }
 import ./spreadsheet { Edit, Mistake, Row }
@@ -34,7 +34,7 @@ pub fn parse(text: Str, hours: Span) -> Roster {
   var team = Team.of(sheet.rows, hours), break_rows = List<BreakRow>()
   for row in sheet.rows {
     name = read_name(row)
-    owner = team.owners.get(unicode.name_key(name))
+    owner = team.owners.get(name_key(name))
     if is_shift(row) {
       _ = read_shift(row, hours)
       if owner?.row_number != row.number { fail row.mistake("{name} already has a shift") }
@@ -72,7 +72,7 @@ fn Team.of(rows: [Row], hours: Span) -> Team {
   for row in rows {
     if not is_shift(row) { continue }
     name = read_name(row) catch _ { continue }
-    key = unicode.name_key(name)
+    key = name_key(name)
     if team.owners.has(key) { continue }
 
     shift: Span? = read_time(row, hours) catch _ { none }
