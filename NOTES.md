@@ -34,6 +34,8 @@
    available speakers is alone on another needed line.
 8. A shift from a time to that same time never covers a line.
 9. Spaces in a name never make one agent into two.
+10. At `r` and at the end, she's told of a move just when the roster file lacks it. A lost move is
+    reported even if another agent, or another kind of break, has that time.
 
 ## Other rules
 - Coaching takes an agent off the lines, and moves as any break does.

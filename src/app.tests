@@ -1,3 +1,4 @@
+import ./agent { Kind }
 import ./office { Person, Spacing }
 
 fn plan_of(rows: Str) -> Plan {
@@ -24,4 +25,19 @@ test "however the spaces in a name change, its move is still there, and can be u
   app.replace_plan(theirs)
   app.undo()
   expect app.plan == with_meal(person.spelled(after), "12:00,12:30")
+}
+
+test "a move is missing unless the same agent has the same kind of break at the same time" {
+  var app = App.new(with_meal("Mona Adel", "12:00,12:30"))
+  app.nudge(:later)
+
+  (name, is_mona) = each(("Mona Adel", true), ("monaadel", true), ("Mona", false), ("Omar", false))
+  kind = each(Kind.all)
+  times = each("12:15,12:45", "12:00,12:30", "12:15,12:30", "12:00,12:45")
+  var rows = "Mona Adel,shift,12:00,14:00,Arabic,,\n{name},{kind.name},{times},,,\n"
+  if not is_mona { rows.add("{name},shift,12:00,14:00,Arabic,,") }
+
+  is_there = is_mona and kind == :meal and times == "12:15,12:45"
+  expect app.moves_missing_from(plan_of(rows).agents).join(", ")
+    == if is_there { "" } else { "Mona Adel's meal at 12:15" }
 }

@@ -462,3 +462,54 @@ test "a break under the other spelling is his, and is saved as it was spelled" w
     expect app.wait_for_exit(1s) == 0
   })
 }
+
+const mona_adel: [Str] = ["Mona Adel,shift,12:00,14:00,Arabic,,", "Mona Adel,meal,12:00,12:30,,,"]
+
+// She moves Mona Adel's meal to 12:15, and then `theirs` is saved over the roster.
+fn move_and_replace(ours: Str, theirs: Str) -> HostProcess {
+  write_needs(12, 14)
+  write_file("roster.csv", ours)
+  app = open_lanes()
+  press(app, ">", "Moved Mona Adel's meal to 12:15")
+  write_file("roster.csv", theirs)
+  app
+}
+
+fn expect_lost_meal(ours: Str, theirs: Str) {
+  reloaded = move_and_replace(ours, theirs)
+  press(reloaded, "r", "Loaded")
+  expect screen_words(reloaded)
+    .contains("The roster lacks 1 of your moves: Mona Adel's meal at 12:15.")
+
+  quit = move_and_replace(ours, theirs)
+  quit.type_text("q")
+  expect quit.wait_for_exit(1s) == 1 and read_file("roster.csv") == theirs
+  expect quit.terminal_output().contains("Mona Adel,meal,12:15,12:45")
+}
+
+test "a colleague's meal at that time doesn't hide a lost move" with scenarios {
+  first = roster_of(mona_adel) + "Omar,shift,12:00,14:00,Arabic,,\nOmar,meal,12:15,12:45,,,\n"
+  in_office(() => expect_lost_meal(first, theirs: first))
+}
+
+test "nor does the agent's own coaching" with scenarios {
+  theirs =
+    roster_of([mona_adel[0], "Mona Adel,meal,13:00,13:30,,,", "Mona Adel,coaching,12:15,12:45,,,"])
+  in_office(() => expect_lost_meal(roster_of(mona_adel), theirs))
+}
+
+test "a move isn't called lost because the name's case or spaces have changed" with scenarios {
+  name = each("MONAADEL", "MONA ADEL")
+  theirs = roster_of(mona_adel).replace("Mona Adel", name).replace("12:00,12:30", "12:15,12:45")
+  in_office(() => {
+    reloaded = move_and_replace(roster_of(mona_adel), theirs)
+    press(reloaded, "r", "Loaded")
+    expect not screen(reloaded).contains("lacks")
+    expect screen(reloaded).contains("{name}: meal 12:15-12:45")
+
+    quit = move_and_replace(roster_of(mona_adel), theirs)
+    quit.type_text("q")
+    expect quit.wait_for_exit(1s) == 0 and read_file("roster.csv") == theirs
+    expect not quit.terminal_output().contains(",meal,")
+  })
+}
