@@ -1,24 +1,7 @@
 # Notes
 
 ## Open questions
-- **What does it mean that a shortage "could be filled"?** When Arabic and French both want the
-  last bilingual agent, either shortage could be filled, but not both. The program takes the rule
-  to mean "filled without opening another": the total that it shows is the least possible. The
-  brief ranks no line above another, so the line that has the smaller share of its need gets the
-  agent.
-- **Does any break last less than a quarter hour, or start between two?** The needs come by the
-  quarter hour, so all times do. A time such as 12:10 is refused, and never rounded.
-- **Is a window from 21:00 to 09:00 a night, or a day that's written backward?** Up to 12 hours,
-  it's taken as written. A longer one that reaches outside the needs' hours is refused as backward
-  if it passes midnight, or if it leaves the shift and comes round into it again. So is a window
-  whose two times are the same, though 00:00 to 24:00 is a whole day on any shift. So 19:00 to
-  07:30 on needs of 20:00-08:00 has to be written as 20:00 to 07:30, and the message says so. Taking
-  every window as written would load it, but a backward one would then protect next to nothing.
-- **Can an agent work two shifts in a day?** The brief speaks of "each agent's shift", so a second
-  one is refused. Needs of 00:00-24:00 therefore can't have a shift from 22:00 to 06:00, whole or in
-  two parts.
-- **Should `r` make her moves again in a roster that lacks them?** It only names them, since the
-  file's times may be a colleague's decision.
+None.
 
 ## Rules that must always hold
 1. An agent covers one line at a time, in a language they speak, and only while on shift and not
@@ -38,6 +21,9 @@
     reported even if another agent, or another kind of break, has that time.
 
 ## Other rules
+- The shortage that's shown is the least total possible. When two lines both want the last bilingual
+  agent, the line that has the smaller share of its need gets them.
+- All times are on quarter hours. One such as 12:10 is refused, and never rounded.
 - Coaching takes an agent off the lines, and moves as any break does.
 - An available agent is put on a line even if it has enough. An agent stays on the line that
   they last answered until a short line wants them, so a move can change lines later in the day.
@@ -50,8 +36,14 @@
 - `n` goes to the topmost break whose owner could help, even if that break has no other time.
 - Text wraps on a narrow screen. On a short one, the offers and the details are cut before a message
   is, and the digits still work.
-- Every shift has to be within the hours of the needs, since no need is assumed to be 0. A window
-  may reach outside them, and one that opens before the day is shown as opening with it.
+- An agent has one shift, within the needs' hours, since no need is assumed to be 0. A night shift
+  wants needs that run past midnight.
+- A window may reach outside the needs' hours, and one that opens before the day is shown as opening
+  with it.
+- A window of up to 12 hours is taken as written. A longer one that reaches outside the needs' hours
+  is refused as backward if it passes midnight, or if it leaves the shift and comes round into it
+  again. On a night's needs, the message says to give just the part of it in the shift. A window
+  whose two times are the same is refused too, though 00:00 to 24:00 is a whole day on any shift.
 - If a window is at both ends of a long shift, as 23:00 to 00:30 is of 00:00 to 24:00, its break
   stays at the end where the roster has it.
 - Names are compared in the same way at `r` and at the end as within the roster, so a change of case
@@ -65,5 +57,7 @@
 - The same happens at the end if a break that was moved isn't at that time in the roster file any
   more, or if there were moves and the file no longer loads. The file is left as it is.
 - If something else has changed the roster, `r` takes that version, and says which of the moves it
-  lacks, naming up to six. The undo history goes too, unless the shifts and breaks are still those
-  on the screen. Moves from before that aren't looked for again.
+  lacks, naming up to six. It doesn't make them again, since the file's times may be a colleague's
+  decision. The undo history goes too, unless the shifts and breaks are still those on the screen.
+  Moves from before that aren't looked for again.
+- The screen and the sheet show midnight as 00:00, so a shift of 00:00 to 24:00 reads 00:00-00:00.

@@ -66,6 +66,12 @@ The roster has a row for each agent's `shift`, and one for each `meal`, `prayer`
   one agent. The screen and the sheet spell him as his shift's row does, and a save keeps each row's
   own spelling. Any other, such as "Abdel-Rahman" or "Abdul Rahman", is another agent, so use the
   same letters in all of his rows. If two people share a name, add a family name or a number.
+- **Long windows.** A window of up to 12 hours is taken as written. A longer one that reaches
+  outside the needs' hours is refused if it may be backward. Write just the part of it that's in the
+  shift: on a shift of 20:00 to 08:00, write 19:00 to 07:30 as 20:00 to 07:30.
+- **Night shifts.** An agent has one shift, within the needs' hours, so needs of 00:00-24:00 can't
+  hold 22:00 to 06:00, whole or in two parts. Write the shift in one row, and have the needs run
+  past midnight, such as with rows from 20:00 to 07:45.
 
 ## What's proved
 These hold of the plan from which the screen and the sheet are drawn.
@@ -90,8 +96,9 @@ These hold of moves.
   and then of nearness. Taking one changes the day's shortage by just the amount in the offer.
 
 These hold of the times in the roster, once each cell has been read as a time on the clock.
-- A shift's or a break's row is read as starting at `from`, and lasting until the clock reaches `to`.
-  Its times are refused just if that's no time at all, or isn't within the needs' hours.
+- A shift or a break is read as starting at `from`, and lasting until the clock reaches `to`. Those
+  times are refused just if they aren't within the needs' hours, or are the same on the clock and
+  aren't 00:00 to 24:00.
 - A window holds no time that wasn't asked for. It closes when it was asked to, and opens when it
   was asked to or with the day. One from 00:00 to 24:00 is all of the needs' hours.
 - A window whose two times are the same is backward. So is one whose times are out of order by less
@@ -104,8 +111,8 @@ and an agent's languages just as the program does, so those lookups are only tes
 
 ## What's only tested
 - Reading the files' text, which includes refusing a backward window and an agent with no language,
-  matching names, and finding the first mistake. So is which long windows are backward on a night's
-  needs.
+  matching names, giving each agent the times from their own rows, and finding the first mistake. So
+  is which long windows are backward on a night's needs.
 - Saving and loading again, noticing lost moves, what each key calls, and that undo's history has
   the times that the breaks had.
 - Putting the plan on the screen and on paper, which includes turning shortages into minutes and
