@@ -1,7 +1,9 @@
 # Notes
 
 ## Open questions
-None.
+- Should a proposal also keep every needed line answered? Rule 15 keeps a speaker of each language
+  available, as the ticket asks. But one bilingual agent can be the last speaker of two, and can only
+  answer one. For now that may be proposed, if it lowers the day's shortage.
 
 ## Rules that must always hold
 1. An agent covers one line at a time, in a language they speak, and only while on shift and not
@@ -19,6 +21,16 @@ None.
 9. Spaces in a name never make one agent into two.
 10. At `r` and at the end, she's told of a move just when the roster file lacks it. A lost move is
     reported even if another agent, or another kind of break, has that time.
+11. A proposal that's taken leaves just the shortage that it said, which is less than before. The
+    proposed day, taken whole, keeps every break's length, and rules 4 and 12 to 15.
+12. A proposal never moves a pinned break. With `A`, it moves none from or to before the cursor.
+13. A proposal moves a break with no window by at most 90 minutes. If that's a meal or a rest, none
+    of it ends up in the shift's first or last hour.
+14. A meal or a rest that a proposal moves ends up an hour clear of the agent's other meals and rests.
+15. A proposal never takes the last available speaker of a language from a quarter hour that needs it.
+16. No retiming of one or two breaks within those rules would lower a proposal's shortage, or the
+    day's if there's no proposal. Putting any one break back would raise it or break a rule.
+17. A proposal is taken, saved and undone whole, or not at all. It changes nothing before Enter.
 
 ## Other rules
 - The shortage that's shown is the least total possible. When two lines both want the last bilingual
@@ -60,4 +72,14 @@ None.
   lacks, naming up to six. It doesn't make them again, since the file's times may be a colleague's
   decision. The undo history goes too, unless the shifts and breaks are still those on the screen.
   Moves from before that aren't looked for again.
+- A proposal's rules are measured from the day as it is when she asks. So asking again after taking
+  one may move a break by another 90 minutes.
+- Among times that leave the same shortage, a proposal prefers to leave a break alone, and then the
+  nearest, and then the earlier.
+- With `A`, the figures are still the whole day's, including the one for a day with no breaks.
+- A proposal is shown in place of the chart. Only Enter, Esc, `q` and the keys that scroll it work
+  there. An earlier save that failed is still shown, and tried again.
+- Taking or undoing a proposal leaves the cursor where it is.
+- A pin stays with its break when that's moved by hand. Pinning isn't a move, so `u` doesn't undo
+  it, and `u` puts back a break that's been pinned since it moved.
 - The screen and the sheet show midnight as 00:00, so a shift of 00:00 to 24:00 reads 00:00-00:00.
