@@ -10,6 +10,8 @@ pub type App {
   pub readonly plan: Plan,
   pub readonly lane: Size,
   pub readonly quarter: Quarter,
+  // The lane and the index of each break that proposals have to leave alone.
+  pub readonly pins: Set<(Size, Size)> = Set(),
   // What the last key did, or why it did nothing.
   pub notice: Text = "",
   pub shows_help: Bool = false,
@@ -38,13 +40,14 @@ pub fn App.new(take plan: Plan) -> App {
   App { lane: 0, quarter: plan.agents[0].shift.start, plan }
 }
 
-// Moves can still be undone if only the needs have changed.
+// Pins are kept, and moves can still be undone, if only the needs have changed.
 pub fn App.replace_plan(edit self, take plan: Plan) {
   require not plan.agents.is_empty()
 
   if plan.agents.map(timetable) != @plan.agents.map(timetable) {
     @undo_moves.clear()
     @moved_breaks.clear()
+    @pins.clear()
   }
 
   // The needs may now begin on the other side of midnight, from which quarter hours are counted.
@@ -140,6 +143,15 @@ pub fn App.select_next_shortage(edit self) {
 }
 
 const nothing_selected = "There's no break under the cursor. Tab selects one."
+
+pub fn App.toggle_pin(edit self) {
+  index = @agent().break_at(@quarter) else return @notice.add(nothing_selected)
+  was_pinned = @pins.swap_remove((@lane, index))
+  if not was_pinned { @pins.add((@lane, index)) }
+
+  kind = @agent().breaks[index].kind
+  @notice = "{if was_pinned { "Unpinned" } else { "Pinned" }} {@agent().name}'s {kind.name}."
+}
 
 // Moves the selected break to the nearest time that's allowed, which may be beyond another break.
 pub fn App.nudge(edit self, direction: Direction) {

@@ -30,6 +30,14 @@ table break_color(kind: Kind) -> Color {
   :rest     => :white
 }
 
+// A break may be one column wide, so its letter has to show the pin as well as the kind.
+pub table pinned_letter(kind: Kind) -> Str {
+  :meal     => "M"
+  :prayer   => "P"
+  :coaching => "C"
+  :rest     => "R"
+}
+
 // Which part of the day fits on the screen, and where. A cell is one quarter hour.
 data Layout { name_width: Size, cell_width: Size, shown: Span }
 
@@ -106,7 +114,8 @@ fn draw_lane(edit frame: Frame, row: Size, layout: Layout, app: App, lane: Size)
       :calls(line) => (line.letter, stroke, line_style(line))
       :away(index) => {
         kind = app.plan.agents[lane].breaks[index].kind
-        (kind.letter, kind.letter, break_style(kind))
+        letter = if app.pins.has((lane, index)) { pinned_letter(kind) } else { kind.letter }
+        (letter, letter, break_style(kind))
       }
     }
 

@@ -11,6 +11,7 @@ const keys: [(Str, Str)] = [
   ("n", "go to the next shortage, and a break that causes it"),
   ("< >", "move the selected break earlier or later (also , .)"),
   ("1-6", "move it to a time that's offered"),
+  ("x", "pin or unpin it; proposals leave a pinned break alone"),
   ("u", "undo a move; each is saved as it's made"),
   ("p", "write everyone's day to day-sheet.txt"),
   ("r", "load the roster and the needs again"),
@@ -28,6 +29,12 @@ pub fn show() -> Bool {
     legend(
       "Breaks",
       Kind.all.map(kind => (kind.letter.repeat(2), kind.name, chart.break_style(kind))),
+    )
+    legend(
+      "Pinned",
+      Kind.all.map(
+        kind => (chart.pinned_letter(kind).repeat(2), kind.name, chart.break_style(kind))
+      ),
     )
     legend("", [("══", "the window of the selected break, if it's protected", Style {})])
     legend("Lines", [

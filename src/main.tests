@@ -513,3 +513,18 @@ test "a move isn't called lost because the name's case or spaces have changed" w
     expect not quit.terminal_output().contains(",meal,")
   })
 }
+
+test "pins aren't saved, and r keeps them just when it keeps undo's history" with scenarios {
+  (edit_to_roster, is_kept) = each(("", true), ("\n", true), ("Sara,rest,13:00,13:15,,,,\n", false))
+  in_office(() => {
+    app = open_lanes()
+    press(app, "\tx", "Mona: meal 12:15-12:45, pinned")
+    expect read_file("roster.csv") == roster_csv
+
+    press(app, ">", "Moved")
+    write_file("roster.csv", roster_with_meal("12:30,13:00") + edit_to_roster)
+    press(app, "r", "Loaded")
+    expect screen(app).contains("pinned") == is_kept
+    press(app, "u", if is_kept { "Moved Mona's meal" } else { "There's nothing to undo." })
+  })
+}

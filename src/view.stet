@@ -82,6 +82,7 @@ fn moving_keys(edit app: App) {
     if ui.is_pressed(:char(key)) { app.take_offer(position) }
   }
 
+  if ui.is_pressed(:char('x')) { app.toggle_pin() }
   if ui.is_pressed(:char('u'), help: "undo") { app.undo() }
 }
 
@@ -140,7 +141,8 @@ fn selection(app: App) -> Text {
     :calls(line) => "{line.title} calls"
     :away(index) => {
       pause = app.agent().breaks[index]
-      "{pause.kind.name} {pause.time.text()}{pause.protection()}"
+      pin = if app.pins.has((app.lane, index)) { ", pinned" } else { "" }
+      "{pause.kind.name} {pause.time.text()}{pause.protection()}{pin}"
     }
   }
 

@@ -346,3 +346,18 @@ test "on any day, the chart and its title read back as the plan" (drawn: office.
   verdict = if minutes == 0 { "Every line is covered" } else { "Short by {minutes} agent-minutes" }
   expect rows[0].trim_end().ends_with(verdict)
 }
+
+test "x pins just the selected break, which its lane and its details show" {
+  pinned = screen_after("\t\tx")
+  expect pinned.contains("Omar: prayer 13:00-13:15, protected within 12:45-13:30, pinned")
+  expect pinned.contains("════PPPPA═") and pinned.contains("F───mmmmmmmmF")
+  expect screen_after("\t\txx" + left + right) == screen_after("\t\t")
+  expect not screen_after("\t\tx\t").contains("pinned")
+  expect screen_after("x").contains("There's no break under the cursor.")
+  expect screen_after("?").contains("Pinned  MM meal  PP prayer  CC coaching  RR rest")
+}
+
+test "a pinned break can be moved by hand, and stays pinned" {
+  expect screen_after("\tx" + each("1", ">>>>", "1>u")).contains("Mona: meal 13:15-13:45, pinned")
+  expect screen_after("\txu").contains("There's nothing to undo.")
+}
