@@ -100,6 +100,38 @@ pub fn Agent.move_break(edit self, index: Size, start: Quarter) {
   @breaks[index].time = Span { start, end: start + @breaks[index].time.length() }
 }
 
+// Returns the agent with a start for each break. Only the outcome has to keep the rules, so breaks
+// may trade places.
+pub fn Agent.with_starts(self, starts: [Quarter]) -> Agent {
+  require starts.size == @breaks.size
+
+  claim if succeeds {
+    is_retimed(self, result) and every i, pause in result.breaks { pause.time.start == starts[i] }
+  }
+
+  var retimed = Agent.new(@name, @speaks, @shift)
+  for index, pause in @breaks {
+    (start, end) = (starts[index], starts[index] + pause.time.length())
+    if end > @shift.end { fail Refusal.outside_shift }
+    retimed.add_break(Break { ..pause, time: Span { start, end } })
+  }
+
+  retimed
+}
+
+// Nothing has changed but when the breaks start.
+pub spec fn is_retimed(before: Agent, after: Agent) -> Bool {
+  after.name == before.name
+    and after.speaks == before.speaks
+    and after.shift == before.shift
+    and after.breaks.size == before.breaks.size
+    and every i, pause in after.breaks {
+      pause.time.end - pause.time.start == before.breaks[i].time.end - before.breaks[i].time.start
+        and pause.kind == before.breaks[i].kind
+        and pause.window == before.breaks[i].window
+    }
+}
+
 // Returns why a break can't start then, or none if it can.
 pub fn Agent.move_refusal(self, index: Size, start: Int) -> Refusal? {
   require index < @breaks.size

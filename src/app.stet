@@ -3,7 +3,7 @@ import ./agent { Agent, Break, has_room, name_key }
 import ./bottleneck
 import ./clock { Quarter, Span }
 import ./offers { Offer }
-import ./plan { Plan, is_moved }
+import ./plan { Move, Plan, is_moved }
 
 // The cursor is on one quarter hour of one agent's lane.
 pub type App {
@@ -26,8 +26,6 @@ pub type App {
 }
 
 pub type Request = save | reload | print
-
-data Move { lane: Size, index: Size, start: Quarter }
 
 pub table Direction | step: Int {
   earlier           | -1

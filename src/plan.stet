@@ -1,5 +1,5 @@
 // The whole day: everyone's breaks, and who answers which line in each quarter hour.
-import ./agent { Agent, has_room, is_free }
+import ./agent { Agent, has_room, is_free, is_retimed }
 import ./clock { Quarter, Span }
 import ./cover { Coverage }
 import ./language { Language, Languages, Need }
@@ -254,6 +254,41 @@ pub fn Plan.move_break(edit self, agent: Size, index: Size, start: Quarter) {
 
   @agents[agent].move_break(index, start)
   @assignments = assign_day(@needs, @agents)
+}
+
+// A time for one of an agent's breaks.
+pub data Move { lane: Size, index: Size, start: Quarter }
+
+// Makes all of the moves at once, or none if the day that they'd leave breaks a rule.
+pub fn Plan.move_breaks(edit self, moves: [Move]) {
+  claim if fails { self == old self }
+  claim if succeeds { has_made(old self, self, moves) }
+
+  var starts = @agents.map(each => each.breaks.map(pause => pause.time.start))
+  for move in moves { starts[move.lane][move.index] = move.start }
+
+  var agents = List<Agent>()
+  for lane, owner in @agents { agents.push(owner.with_starts(starts[lane])) }
+  self = Plan.new(@needs, agents)
+}
+
+// Each break that has a move starts at its time, and nothing else has changed.
+pub spec fn has_made(before: Plan, after: Plan, moves: [Move]) -> Bool {
+  after.needs == before.needs
+    and after.agents.size == before.agents.size
+    and every lane, owner in after.agents {
+      is_retimed(before.agents[lane], owner) and every index, pause in owner.breaks {
+        pause.time.start
+          == start_after(moves, lane, index, before.agents[lane].breaks[index].time.start)
+      }
+    }
+}
+
+// If a break has several moves, the last one counts.
+spec fn start_after(moves: [Move], lane: Int, index: Int, present: Int) -> Int {
+  last = moves.last() else return present
+  if last.lane == lane and last.index == index { return last.start }
+  start_after(moves[..moves.size - 1], lane, index, present)
 }
 
 // That break starts then and is as long as it was, and nothing else about the agent has changed.

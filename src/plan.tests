@@ -57,3 +57,23 @@ test "the day's shortage counts its first and last quarter hours, and the larges
   )
   expect plan.total_shortage() == 1 + 2 * 4294967295
 }
+
+test "breaks that can't be moved one at a time can trade places" {
+  before = office.plan_from(office.roster_csv + "Mona,rest,12:00,12:15,,,,", office.needs_csv)
+  var plan = copy before
+  expect plan.move_break(0, 0, 48) fails :overlaps(_)
+  expect plan.move_break(0, 1, 50) fails :overlaps(_)
+  plan.move_breaks([Move { lane: 0, index: 0, start: 48 }, Move { lane: 0, index: 1, start: 50 }])
+  expect plan.lanes()[..2] == ["mmrFFFFF", "FFFAAAAA"]
+}
+
+test "if one of several moves doesn't fit, none is made" {
+  before = office.plan_from(office.roster_csv + "Omar,rest,12:00,12:15,,,,", office.needs_csv)
+  (index, start) = each((0, 54), (1, 52), (1, 55), (1, 47), (1, 288))
+  var plan = copy before
+  expect plan.move_breaks([
+    Move { lane: 0, index: 0, start: 54 },
+    Move { lane: 2, index, start },
+  ]) fails _
+  expect plan == before
+}
