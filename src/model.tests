@@ -28,6 +28,32 @@ fn speakers(day: Plan, starts: Starts, quarter: Int, lines: [Language]) -> Int {
   count
 }
 
+const groups: List<List<Language>> = [
+  [:arabic],
+  [:english],
+  [:french],
+  [:arabic, :english],
+  [:arabic, :french],
+  [:english, :french],
+  [:arabic, :english, :french],
+]
+
+// By Hall's theorem, a quarter hour is short by the most that any group of lines lacks.
+pub fn shortage(day: Plan, starts: Starts) -> Int {
+  var total = 0
+  for at, need in day.needs.by_quarter {
+    var most = 0
+    for lines in groups {
+      needed = lines.sum(line => Int(need.at(line)))
+      most = max(most, needed - speakers(day, starts, day.hours().start + at, lines))
+    }
+
+    total += most
+  }
+
+  total
+}
+
 // The rules that are about one agent, old and new.
 pub fn is_fair_to(day: Plan, scope: Scope, lane: Size, starts: [Int]) -> Bool {
   owner = day.agents[lane]

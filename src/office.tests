@@ -148,3 +148,21 @@ pub fn Person.spelled(self, spacing: Spacing) -> Text {
   for (after, space) in spacing { pieces[after % pieces.size].insert(0, space.text) }
   pieces.join("")
 }
+
+// Mona and Omar work from 08:00 to 16:00 on Arabic, and have these breaks.
+pub fn pair_roster(breaks: [Str]) -> Text {
+  "agent,activity,from,to,languages,window_from,window_to\n"
+    + "Mona,shift,08:00,16:00,Arabic,,\nOmar,shift,08:00,16:00,Arabic,,\n{breaks.join("\n")}\n"
+}
+
+// Both are needed, except in the quiet stretches, which are written as in "13:30-14:00".
+pub fn pair_needs(quiet: [Str]) -> Text {
+  var text = "time,arabic,english,french\n"
+  for quarter in 32..64 {
+    time = clock.label(quarter)
+    is_quiet = quiet.any(stretch => stretch[..5] <= time[..] < stretch[6..])
+    text.add("{time},{if is_quiet { 1 } else { 2 }},0,0\n")
+  }
+
+  text
+}

@@ -1,0 +1,104 @@
+import ./model { Starts }
+import ./office { pair_needs, pair_roster }
+import ./clock
+
+fn summary(day: Plan, scope: Scope = Scope {}) -> Text {
+  found = find(day, scope) else return "nothing"
+  moves = found.moves.map(move => {
+    "{day.agents[move.lane].breaks[move.index].kind.name} {clock.label(move.start)}"
+  })
+
+  "{moves.join(", ")}: {clock.minutes(found.plan.total_shortage())}"
+}
+
+fn proposed(breaks: [Str], quiet: [Str]) -> Text {
+  summary(office.plan_from(pair_roster(breaks), pair_needs(quiet)))
+}
+
+const meal = "Mona,meal,12:00,12:30,,,"
+
+test "a break moves at most 90 minutes, unless it has a window" {
+  expect proposed([meal], ["13:30-14:00"]) == "meal 13:30: 0"
+  expect proposed([meal], ["13:45-14:15"]) == "meal 13:30: 15"
+  expect proposed([meal], ["10:15-10:45"]) == "meal 10:30: 15"
+  expect proposed([meal], ["14:00-14:30"]) == "nothing"
+  expect proposed(["Mona,meal,12:00,12:30,,11:00,15:00"], ["14:00-14:30"]) == "meal 14:00: 0"
+}
+
+test "a meal or a rest with no window stays out of the shift's first and last hours" {
+  expect proposed(["Mona,rest,09:30,09:45,,,"], ["09:00-09:15"]) == "rest 09:00: 0"
+  expect proposed(["Mona,rest,09:30,09:45,,,"], ["08:45-09:00"]) == "nothing"
+  expect proposed(["Mona,coaching,09:30,09:45,,,"], ["08:45-09:00"]) == "coaching 08:45: 0"
+  expect proposed(["Mona,rest,09:30,09:45,,08:00,10:00"], ["08:45-09:00"]) == "rest 08:45: 0"
+  expect proposed(["Mona,rest,14:30,14:45,,,"], ["14:45-15:00"]) == "rest 14:45: 0"
+  expect proposed(["Mona,rest,14:30,14:45,,,"], ["15:00-15:15"]) == "nothing"
+}
+
+test "a meal or a rest that moves ends up an hour clear of the others" {
+  (rest, prayer) = ("Mona,rest,14:00,14:15,,,", "Mona,prayer,14:00,14:15,,,")
+  expect proposed([meal, rest], ["12:00-12:30", "13:30-13:45"]) == "rest 13:30: 0"
+  expect proposed([meal, rest], ["12:00-12:30", "13:15-13:30"]) == "nothing"
+  expect proposed([meal, prayer], ["12:00-12:30", "13:15-13:30"]) == "prayer 13:15: 0"
+}
+
+test "breaks that already break the rules may stay where they are" {
+  early: [Str] = [
+    "Mona,meal,08:00,08:30,,,", "Mona,rest,08:30,08:45,,,", "Mona,rest,14:00,14:15,,,",
+  ]
+  expect proposed(early, ["14:15-14:30"]) == "rest 14:15: 45"
+}
+
+test "among equals, the nearest time is proposed, and then the earlier" {
+  expect proposed([meal], ["10:30-11:00", "12:30-14:00"]) == "meal 12:30: 0"
+  expect proposed([meal], ["11:00-11:30", "13:00-13:30"]) == "meal 11:00: 0"
+}
+
+// Every time in its shift for every break.
+fn every_move(day: Plan) -> List<Move> {
+  var moves = List<Move>()
+  for lane, owner in day.agents {
+    for index, pause in owner.breaks {
+      for start in owner.shift.start..=owner.shift.end - pause.time.length() {
+        moves.push(Move { lane, index, start })
+      }
+    }
+  }
+
+  moves
+}
+
+fn after(take starts: Starts, move: Move) -> Starts {
+  starts[move.lane][move.index] = move.start
+  starts
+}
+
+fn expect_good_proposal(day: Plan, scope: Scope) {
+  found = find(day, scope)
+  outcome = found?.plan else day
+  starts = model.starts_of(outcome)
+  left = model.shortage(day, starts)
+  expect model.is_allowed(day, scope, starts) and left == outcome.total_shortage()
+  expect (found is none) == (left == day.total_shortage()) and left <= day.total_shortage()
+
+  var moved = List<(Size, Int, Move)>()
+  for lane, owner in day.agents {
+    for index, pause in owner.breaks {
+      if starts[lane][index] == pause.time.start { continue }
+      moved.push((lane, pause.time.start, Move { lane, index, start: starts[lane][index] }))
+      back = after(starts, Move { lane, index, start: pause.time.start })
+      expect not model.is_allowed(day, scope, back) or model.shortage(day, back) > left
+    }
+  }
+
+  expect (found?.moves else []) == moved.sorted_by(each => (each.0, each.1)).map(each => each.2)
+
+  for move in every_move(day) {
+    tried = after(starts, move)
+    expect not model.is_allowed(day, scope, tried) or model.shortage(day, tried) >= left
+  }
+}
+
+test "a proposal keeps the rules, moves nobody for nothing, and can't be bettered" (seed: u64) {
+  (day, scope) = model.tight_day(seed)
+  expect_good_proposal(day, scope)
+}
