@@ -53,6 +53,23 @@ test "among equals, the nearest time is proposed, and then the earlier" {
   expect proposed([meal], ["11:00-11:30", "13:00-13:30"]) == "meal 11:00: 0"
 }
 
+test "an agent's breaks may trade places" {
+  breaks: [Str] = ["Mona,meal,12:15,12:45,,11:45,12:45", "Mona,prayer,12:00,12:15,,12:00,12:30"]
+  expect proposed(breaks, ["11:45-12:30"]) == "prayer 12:15, meal 11:45: 0"
+}
+
+test "one agent makes way for another" {
+  breaks: [Str] = ["Mona,prayer,12:00,12:15,,12:00,12:30", "Omar,prayer,12:15,12:30,,12:15,12:45"]
+  expect proposed(breaks, ["12:15-12:45"]) == "prayer 12:15, prayer 12:30: 0"
+}
+
+test "two agents trade times, though either alone would leave a language with no speaker" {
+  roster = pair_roster(["Mona,meal,12:00,12:30,,12:00,13:00", "Omar,meal,12:30,13:00,,12:00,13:00"])
+    .replace("Mona,shift,08:00,16:00,Arabic", "Mona,shift,08:00,16:00,Arabic French")
+  needs = pair_needs(["08:00-16:00"]).replace("12:00,1,0,0", "12:00,0,0,1")
+  expect summary(office.plan_from(roster, needs)) == "meal 12:30, meal 12:00: 0"
+}
+
 // Every time in its shift for every break.
 fn every_move(day: Plan) -> List<Move> {
   var moves = List<Move>()
@@ -92,10 +109,28 @@ fn expect_good_proposal(day: Plan, scope: Scope) {
 
   expect (found?.moves else []) == moved.sorted_by(each => (each.0, each.1)).map(each => each.2)
 
-  for move in every_move(day) {
-    tried = after(starts, move)
-    expect not model.is_allowed(day, scope, tried) or model.shortage(day, tried) >= left
+  expect better_retiming(day, scope, starts) is none
+}
+
+// Tries every one or two moves. A move that's tried with itself is a single one.
+fn better_retiming(day: Plan, scope: Scope, starts: Starts) -> (Move, Move)? {
+  left = model.shortage(day, starts)
+  moves = every_move(day)
+  for at, first in moves {
+    halfway = after(starts, first)
+    is_fair = model.is_fair_to(day, scope, first.lane, halfway[first.lane])
+    for second in moves[at..] {
+      if not is_fair and second.lane != first.lane { break }
+      tried = after(halfway, second)
+      if model.is_fair_to(day, scope, second.lane, tried[second.lane])
+          and model.shortage(day, tried) < left
+          and model.keeps_speakers(day, tried) {
+        return (first, second)
+      }
+    }
   }
+
+  none
 }
 
 test "a proposal keeps the rules, moves nobody for nothing, and can't be bettered" (seed: u64) {

@@ -9,6 +9,8 @@ import ./plan { Move, Plan }
 import ./proposal_rules { Scope, is_meal_or_rest, meal_spacing }
 import ./tally { Tally }
 
+part search_pairs
+
 // A break, as the search sees it.
 data Piece {
   speaks: Languages,
@@ -63,7 +65,7 @@ pub fn find_moves(day: Plan, scope: Scope) -> List<Move> {
   })
 
   var search = Search { tally: Tally.of(day), lanes }
-  while search.improve_singles() {}
+  while search.improve_singles() or search.improve_own_pairs() or search.improve_exchanges() {}
 
   var moves = List<Move>()
   for lane, pieces in search.lanes {
@@ -75,12 +77,12 @@ pub fn find_moves(day: Plan, scope: Scope) -> List<Move> {
   moves.sorted_by(move => (move.lane, search.lanes[move.lane][move.index].home.start))
 }
 
-// Whether a break at that time would be clear of its owner's others.
-fn Search.has_room(self, lane: Size, index: Size, time: Span) -> Bool {
+// Whether a break at that time would be clear of its owner's others, apart from one that's moving
+// too.
+fn Search.has_room(self, lane: Size, index: Size, time: Span, ignoring: Size? = none) -> Bool {
   for position, other in @lanes[lane] {
-    if position != index and not can_share_lane(@lanes[lane][index], time, other, other.time) {
-      return false
-    }
+    if position == index or ignoring == position { continue }
+    if not can_share_lane(@lanes[lane][index], time, other, other.time) { return false }
   }
 
   true
