@@ -3,7 +3,9 @@ import ./agent { Agent, Break, has_room, name_key }
 import ./bottleneck
 import ./clock { Quarter, Span }
 import ./offers { Offer }
-import ./plan { Move, Plan, is_moved }
+import ./plan { Move, Plan, has_made, is_moved }
+import ./proposal { Proposal, is_sound }
+import ./proposal_rules { Scope }
 
 // The cursor is on one quarter hour of one agent's lane.
 pub type App {
@@ -12,6 +14,8 @@ pub type App {
   pub readonly quarter: Quarter,
   // The lane and the index of each break that proposals have to leave alone.
   pub readonly pins: Set<(Size, Size)> = Set(),
+  // The proposal that's open, which she has yet to take or drop.
+  pub readonly proposal: Proposal? = none,
   // What the last key did, or why it did nothing.
   pub notice: Text = "",
   pub shows_help: Bool = false,
@@ -20,10 +24,14 @@ pub type App {
   // Work on the files that the last key called for, which is left to the caller.
   pub request: Request? = none,
   // The moves that would take back those made so far, with the latest last.
-  undo_moves: List<Move> = [],
+  undo_moves: List<Undo> = [],
   // The lane and the index of each break that's been moved, even if that was undone.
   moved_breaks: List<(Size, Size)> = [],
 }
+  claim if @proposal is some(offered) { is_sound(offered, @plan) }
+
+// What one `u` does: take back a move by hand, or all of a proposal's.
+type Undo = one(Move) | all(List<Move>)
 
 pub type Request = save | reload | print
 
@@ -49,12 +57,21 @@ pub fn App.replace_plan(edit self, take plan: Plan) {
   }
 
   // The needs may now begin on the other side of midnight, from which quarter hours are counted.
-  for edit move in @undo_moves {
-    move.start += plan.agents[move.lane].shift.start - @plan.agents[move.lane].shift.start
+  for edit step in @undo_moves {
+    step = match step {
+      :one(move) => :one(carried_over(move, @plan, plan))
+      :all(moves) => :all(moves.map(move => carried_over(move, @plan, plan)))
+    }
   }
 
+  @proposal = none
   @plan = plan
   @move_cursor(0, 0)
+}
+
+fn carried_over(move: Move, from: Plan, to: Plan) -> Move {
+  offset = to.agents[move.lane].shift.start - from.agents[move.lane].shift.start
+  Move { ..move, start: move.start + offset }
 }
 
 // An agent's times on the clock, with the part of the shift that each break may be in. Unlike the
@@ -137,9 +154,10 @@ pub fn App.select_next_shortage(edit self) {
     return
   }
 
-  @notice = "There are no shortages."
+  @notice = no_shortages
 }
 
+const no_shortages = "There are no shortages."
 const nothing_selected = "There's no break under the cursor. Tab selects one."
 
 pub fn App.toggle_pin(edit self) {
@@ -214,27 +232,85 @@ pub fn App.take_offer(edit self, position: Size) {
 }
 
 fn App.move_selected(edit self, index: Size, start: Quarter) {
-  @undo_moves.push(Move { lane: @lane, index, start: @agent().breaks[index].time.start })
+  @undo_moves.push(:one(Move { lane: @lane, index, start: @agent().breaks[index].time.start }))
   @apply(Move { lane: @lane, index, start })
 }
 
-pub fn App.undo(edit self) {
-  claim moves_at_most_one(old self, self)
+// Opens a proposal for the whole day or for the rest of it, or says why there's none.
+pub fn App.propose(edit self, from_cursor: Bool) {
+  claim @plan == old @plan and @request == old @request and @undo_moves == old @undo_moves
+  claim if @proposal is some(offered) {
+    offered.scope.pins == @pins and if from_cursor { offered.scope.earliest == @quarter }
+  }
 
-  // The latest move in the history is made, and is taken out of it.
-  claim if (old @undo_moves).last() is some(move) {
-    @plan.agents[move.lane].breaks[move.index].time.start == move.start
-      and old @undo_moves == @undo_moves + [move]
+  @proposal =
+    proposal.find(@plan, Scope { pins: @pins, earliest: if from_cursor { @quarter } else { 0 } })
+  if @proposal is none {
+    @notice = if @plan.total_shortage() == 0 {
+      no_shortages
+    } else {
+      "No arrangement was found that helps."
+    }
+  }
+}
+
+pub fn App.drop_proposal(edit self) {
+  claim identical(self, App { ..old self, proposal: none })
+
+  @proposal = none
+}
+
+pub fn App.take_proposal(edit self) {
+  claim @proposal is none
+  claim if old @proposal is some(taken) {
+    @plan == taken.plan
+      and @plan.total_shortage() < (old @plan).total_shortage()
+      and @request == :save
   } else {
     @plan == old @plan
   }
 
-  move = @undo_moves.pop() else return @notice.add("There's nothing to undo.")
-  @apply(move)
+  taken = @proposal.take() else return
+  @undo_moves.push(:all(taken.moves.map(move => {
+    Move { ..move, start: @plan.agents[move.lane].breaks[move.index].time.start }
+  })))
+
+  change = effect(taken.plan.total_shortage() - @plan.total_shortage())
+  @plan = taken.plan
+  for move in taken.moves { @moved_breaks.push_unique((move.lane, move.index)) }
+  @request = :save
+  @notice = "Moved {break_count(taken.moves)}: {change}."
+}
+
+pub fn App.undo(edit self) {
+  // The latest step in the history is made whole, and is taken out of it.
+  claim if (old @undo_moves).last() is some(step) {
+    old @undo_moves == @undo_moves + [step] and match step {
+      :one(move) => moves_at_most_one(old self, self)
+        and @plan.agents[move.lane].breaks[move.index].time.start == move.start
+      :all(moves) => has_made(old @plan, @plan, moves) and @request == :save
+    }
+  } else {
+    @plan == old @plan
+  }
+
+  match @undo_moves.pop() else return @notice.add("There's nothing to undo.") {
+    :one(move) => @apply(move)
+    :all(moves) => @put_back(moves)
+  }
+}
+
+fn App.put_back(edit self, moves: [Move]) {
+  @proposal = none
+  before = @plan.total_shortage()
+  @plan.move_breaks(moves) catch _ { panic("the day was like that before") }
+  @request = :save
+  @notice = "Put back {break_count(moves)}: {effect(@plan.total_shortage() - before)}."
 }
 
 // The cursor follows the break.
 fn App.apply(edit self, move: Move) {
+  @proposal = none
   before = @plan.total_shortage()
   @plan.move_break(move.lane, move.index, move.start) catch _ { panic("the time was allowed") }
   (@lane, @quarter) = (move.lane, move.start)
@@ -262,4 +338,8 @@ spec fn moves_at_most_one(before: App, after: App) -> Bool {
 pub fn effect(change: Int) -> Text {
   if change == 0 { return "no change" }
   "{if change < 0 { "fills" } else { "opens" }} {clock.minutes(change.abs())} min"
+}
+
+pub fn break_count(moves: [Move]) -> Text {
+  "{moves.size} {if moves.size == 1 { "break" } else { "breaks" }}"
 }

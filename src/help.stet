@@ -12,7 +12,9 @@ const keys: [(Str, Str)] = [
   ("< >", "move the selected break earlier or later (also , .)"),
   ("1-6", "move it to a time that's offered"),
   ("x", "pin or unpin it; proposals leave a pinned break alone"),
-  ("u", "undo a move; each is saved as it's made"),
+  ("a", "propose new times; Enter takes them, Esc drops them"),
+  ("A", "the same, but only from the cursor's quarter hour on"),
+  ("u", "undo a move or a proposal; each is saved as it's made"),
   ("p", "write everyone's day to day-sheet.txt"),
   ("r", "load the roster and the needs again"),
   ("q", "quit"),

@@ -1,12 +1,13 @@
 // What the screen shows, and what each key does.
 import extra/term_ui as ui
 import extra/tui { Run, Style }
-import ./app { App, effect }
+import ./app { App, break_count, effect }
 import ./bottleneck
 import ./chart
 import ./clock
 import ./help
 import ./language { Language }
+import ./proposal { Proposal }
 
 const bold = Style { bold: true }
 const lanes_per_page = 10
@@ -24,6 +25,21 @@ type Rows = List<List<Run>>
 
 // This runs again after every key, so change the state only inside a handler.
 pub fn show(edit app: App) {
+  // A notice lasts until the next key.
+  ui.intercept_keys(_ => {
+    app.notice.clear()
+    false
+  })
+
+  if app.proposal is some(offered) {
+    show_proposal(app, offered)
+    proposal_keys(edit app)
+  } else {
+    show_day(edit app)
+  }
+}
+
+fn show_day(edit app: App) {
   ui.with_size((columns, rows) => {
     heading = tui.wrap(title(app), columns)
     details = detail_rows(app, columns)
@@ -43,12 +59,6 @@ pub fn show(edit app: App) {
 
     put(messages)
     ui.column(height: :fixed(key_rows), () => ui.key_help())
-  })
-
-  // A notice lasts until the next key.
-  ui.intercept_keys(_ => {
-    app.notice.clear()
-    false
   })
 
   cursor_keys(edit app)
@@ -71,7 +81,7 @@ fn cursor_keys(edit app: App) {
   if ui.is_pressed(:end) { app.move_cursor(0, clock.quarters_per_day) }
   if ui.is_pressed(:tab, help: "break") { app.select_next_break() }
   if ui.is_pressed(:tab, mods: :shift) { app.select_previous_break() }
-  if ui.is_pressed(:char('n'), help: "shortage") { app.select_next_shortage() }
+  if ui.is_pressed(:char('n'), help: "gap") { app.select_next_shortage() }
 }
 
 // The comma and the period share their keys with < and >, and save holding Shift.
@@ -82,8 +92,43 @@ fn moving_keys(edit app: App) {
     if ui.is_pressed(:char(key)) { app.take_offer(position) }
   }
 
+  if ui.is_pressed(:char('a'), help: "arrange") { app.propose(from_cursor: false) }
+  if ui.is_pressed(:char('A')) { app.propose(from_cursor: true) }
   if ui.is_pressed(:char('x')) { app.toggle_pin() }
   if ui.is_pressed(:char('u'), help: "undo") { app.undo() }
+}
+
+fn show_proposal(app: App, offered: Proposal) {
+  left = clock.minutes(offered.plan.total_shortage())
+  now = clock.minutes(app.plan.total_shortage())
+  ui.with_size((columns, rows) => {
+    messages = message_rows(app, columns)
+    ui.column(height: :fixed(max(rows - messages.size - key_rows, 0)), () => {
+      ui.text(
+        "Move {break_count(offered.moves)}: short by {left} agent-minutes, down from {now}.",
+        style: bold,
+      )
+      ui.separator()
+      ui.scroll_list("moves", offered.moves.size, position => {
+        move = offered.moves[position]
+        owner = app.plan.agents[move.lane]
+        pause = owner.breaks[move.index]
+        ui.text(
+          "{owner.name}: {pause.kind.name} {clock.label(pause.time.start)} to {clock.label(move.start)}"
+        )
+      })
+    })
+
+    put(messages)
+    ui.column(height: :fixed(key_rows), () => ui.key_help())
+  })
+}
+
+// The list has its own keys for scrolling.
+fn proposal_keys(edit app: App) {
+  if ui.is_pressed(:enter, help: "take it") { app.take_proposal() }
+  if ui.is_pressed(:escape, help: "drop it") { app.drop_proposal() }
+  if ui.is_pressed(:char('q'), help: "quit without it") { ui.quit() }
 }
 
 fn put(rows: Rows) {

@@ -1,5 +1,8 @@
 // A Session runs the view with no terminal.
-import ./office { small_plan }
+import ./model
+import ./office { pair_needs, pair_roster, small_plan }
+import ./plan { Plan }
+import ./proposal_rules { Scope }
 import ./roster as roster_file
 
 const up = "\x1b[A"
@@ -218,17 +221,41 @@ test "? explains the chart, and keys move nothing until it's closed" {
   expect closed.contains("Mona: meal 12:15-12:45") and not closed.contains("Help")
 }
 
+test "the help fits on an ordinary screen, from its first row to its last" {
+  shown = screen_after("?")
+  expect shown.contains(
+    each("Calls ", "x       pin", "a       propose", "A       the same", "close")
+  )
+}
+
 test "the list of keys fits on the last row of an ordinary screen" {
   var app = large_app()
   expect type_keys(edit app, "").lines()[23].trim_end()
-    == "tab break  n shortage  < earlier  > later  u undo  p print  ? help  q quit"
+    == "tab break  n gap  < earlier  > later  a arrange  u undo  p print  ? help  q quit"
 }
 
 test "whatever keys are pressed, breaks stay whole and in bounds, and can be put back" (
   drawn: office.SmallDay,
   choices: List<u8>,
 ) {
-  keys: [Str] = ["\t", back_tab, "n", "<", ">", "1", "2", "6", "u", up, down, left, right]
+  keys: [Str] = [
+    "\t",
+    back_tab,
+    "n",
+    "<",
+    ">",
+    "1",
+    "2",
+    "6",
+    "u",
+    up,
+    down,
+    left,
+    right,
+    "x",
+    "a\r",
+    "A\r",
+  ]
   loaded = drawn.plan()
   var app = App.new(loaded)
   typed = choices.first_items(20)
@@ -254,11 +281,11 @@ test "whatever hours the needs are given, the same roster's moves can be undone"
   has_wide_windows: Bool,
   choices: [u8; 6],
 ) {
-  keys: [Str] = ["\t", "\t<", "\t>", "\t1"]
+  keys: [Str] = ["\t", "\t<", "\t>", "\t1", "a\r"]
   hours = drawn.plan().hours()
   text =
     drawn.roster_csv().replace(",,,\n", if has_wide_windows { ",,00:00,24:00\n" } else { ",,,\n" })
-  var app = App.new(office.plan_from(text, idle_needs(hours.start, hours.end)))
+  var app = App.new(Plan.new(drawn.plan().needs, roster_file.parse(text, hours).agents))
   for choice in choices { _ = type_keys(edit app, keys[choice % keys.size]) }
 
   wider = idle_needs(hours.start + 96 - earlier % 80, hours.end + 96 + later)
@@ -360,4 +387,151 @@ test "x pins just the selected break, which its lane and its details show" {
 test "a pinned break can be moved by hand, and stays pinned" {
   expect screen_after("\tx" + each("1", ">>>>", "1>u")).contains("Mona: meal 13:15-13:45, pinned")
   expect screen_after("\txu").contains("There's nothing to undo.")
+}
+
+const escape = "\x1b"
+const home = "\x1b[H"
+const nothing_helps = "No arrangement was found that helps."
+
+fn pair_app(breaks: [Str], quiet: [Str]) -> App {
+  App.new(office.plan_from(pair_roster(breaks), pair_needs(quiet)))
+}
+
+fn top_rows(screen: Str, count: Size) -> List<Text> {
+  screen.lines()[..count].filter(row => not row.starts_with("──")).map(row => copy row.trim())
+}
+
+test "a proposal lists its moves by their old times, and one u puts them all back" {
+  var app = pair_app(
+    ["Mona,meal,12:15,12:45,,11:45,12:45", "Mona,prayer,12:00,12:15,,12:00,12:30"],
+    ["11:45-12:30"],
+  )
+  loaded = copy app.plan
+  _ = type_keys(edit app, "\t<>1\t<>1")
+  expect app.plan == loaded
+
+  shown = type_keys(edit app, "a")
+  expect top_rows(shown, 5) == [
+    "Move 2 breaks: short by 0 agent-minutes, down from 15.",
+    "Mona: prayer 12:00 to 12:15",
+    "Mona: meal 12:15 to 11:45",
+    "",
+  ]
+  expect shown.lines()[23].trim_end() == "enter take it  escape drop it  q quit without it"
+  expect type_keys(edit app, "\r").contains("Moved 2 breaks: fills 15 min.")
+  expect type_keys(edit app, "u").contains("Put back 2 breaks: opens 15 min.")
+  expect app.plan == loaded and type_keys(edit app, "u").contains("There's nothing to undo.")
+}
+
+test "no other key touches the day, the pins or the cursor while a proposal is open" {
+  var app = pair_app(["Mona,meal,12:00,12:30,,,"], ["13:30-14:00"])
+  _ = type_keys(edit app, "\t>")
+  (app.request, app.notice) = (none, "")
+  before = copy app
+  key = each(
+    "<",
+    ">",
+    ",",
+    ".",
+    "1",
+    "u",
+    "x",
+    "r",
+    "p",
+    "a",
+    "A",
+    "n",
+    "?",
+    " ",
+    "\t",
+    down,
+    right,
+  )
+  expect type_keys(edit app, "a" + key).contains("Move 1 break")
+  _ = type_keys(edit app, escape)
+  expect app == before
+}
+
+test "A leaves what starts before the cursor, and moves nothing to before it" {
+  (quarter, key, expected) = each(
+    (48, "A", "short by 0 agent-minutes, down from 30. Mona: meal 13:00 to 12:00"),
+    (49, "A", "short by 15 agent-minutes, down from 30. Mona: meal 13:00 to 12:15"),
+    (53, "A", nothing_helps),
+    (53, "a", "short by 0 agent-minutes, down from 30. Mona: meal 13:00 to 12:00"),
+  )
+  var app = pair_app(["Mona,meal,13:00,13:30,,,"], ["12:00-12:30"])
+  expect top_rows(type_keys(edit app, right.repeat(quarter - 32) + key), 24)
+    .join(" ")
+    .contains(expected)
+}
+
+test "A moves a break that starts at the cursor, and not one that's under way" {
+  var app = pair_app(["Mona,meal,13:00,13:30,,,"], ["14:00-14:30"])
+  expect type_keys(edit app, "\t" + right + "A").contains(nothing_helps)
+  expect type_keys(edit app, left + "A").contains("Mona: meal 13:00 to 14:00")
+}
+
+test "a long proposal scrolls to every move, on an ordinary screen" {
+  var roster = "agent,activity,from,to,languages,window_from,window_to\n"
+  for number in 0..60 {
+    roster.add("Agent {number},shift,12:00,12:30,Arabic,,\nAgent {number},prayer,12:00,12:15,,,\n")
+  }
+
+  var app =
+    App.new(office.plan_from(roster, "time,arabic,english,french\n12:00,60,0,0\n12:15,0,0,0"))
+  first = type_keys(edit app, "a")
+  expect first.contains("Agent 0: prayer 12:00 to 12:15") and not first.contains("Agent 59")
+  last = type_keys(edit app, each(end, page_down.repeat(3), down.repeat(60)))
+  expect last.contains("Agent 59: prayer 12:00 to 12:15") and not last.contains("Agent 0:")
+  expect last.contains("Move 60 breaks: short by 0 agent-minutes, down from 900.")
+}
+
+test "a proposal can be drawn on a screen of any size, and leaves a failed save in view" {
+  var app = pair_app(["Mona,meal,12:00,12:30,,,"], ["13:30-14:00"])
+  _ = type_keys(edit app, "a" + end, (each(0, 1, 12, 200), each(0, 1, 3, 60)))
+  expect app.proposal is not none
+  app.save_problem = "the disk is full"
+  expect type_keys(edit app, "", (80, 3)).contains("Not saved: the disk is full")
+}
+
+test "Enter does just what the screen said, and u undoes it in its turn" (seed: u64) {
+  (day, scope) = model.tight_day(seed)
+  var app = App.new(day)
+  _ = type_keys(edit app, "\tx\t>")
+  before = copy app.plan
+  _ = type_keys(edit app, home + right.repeat(max(scope.earliest - day.hours().start, 0)))
+  shown = type_keys(edit app, "A")
+  _ = type_keys(edit app, "\r")
+  after = copy app.plan
+  expect model.is_allowed(
+    before,
+    Scope { pins: app.pins, earliest: app.quarter },
+    model.starts_of(after),
+  )
+  if after == before {
+    expect shown.contains(
+      if before.total_shortage() == 0 { "There are no shortages." } else { nothing_helps }
+    )
+    return
+  }
+
+  var rows = List<Text>()
+  for lane, owner in before.agents {
+    for pause in owner.breaks.sorted_by(each => each.time.start) {
+      now = after.agents[lane].breaks[owner.breaks.find(pause) else panic("it's one of them")].time
+      if now == pause.time { continue }
+      rows.push("{owner.name}: {pause.kind.name} {pause.time.text()[..5]} to {now.text()[..5]}")
+    }
+  }
+
+  heading = "Move {rows.size.with_noun("break")}: short by {15 * after.total_shortage()} agent-minutes, down from {15 * before.total_shortage()}."
+  expect top_rows(shown, rows.size + 3) == [heading] + rows + [""]
+
+  _ = type_keys(edit app, "\t<")
+  if app.plan != after { _ = type_keys(edit app, "u") }
+  expect app.plan == after
+  _ = type_keys(edit app, "u")
+  expect app.plan == before
+  _ = type_keys(edit app, "u")
+  expect app.plan == day
 }
