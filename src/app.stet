@@ -16,6 +16,8 @@ pub type App {
   pub readonly pins: Set<(Size, Size)> = Set(),
   // The proposal that's open, which she has yet to take or drop.
   pub readonly proposal: Proposal? = none,
+  // The day's shortage with no breaks, as of her last request. It's too slow to find at every key.
+  understaffing: Int = 0,
   // What the last key did, or why it did nothing.
   pub notice: Text = "",
   pub shows_help: Bool = false,
@@ -158,6 +160,7 @@ pub fn App.select_next_shortage(edit self) {
 }
 
 const no_shortages = "There are no shortages."
+const nothing_helps = "No arrangement was found that helps."
 const nothing_selected = "There's no break under the cursor. Tab selects one."
 
 pub fn App.toggle_pin(edit self) {
@@ -245,13 +248,17 @@ pub fn App.propose(edit self, from_cursor: Bool) {
 
   @proposal =
     proposal.find(@plan, Scope { pins: @pins, earliest: if from_cursor { @quarter } else { 0 } })
-  if @proposal is none {
-    @notice = if @plan.total_shortage() == 0 {
-      no_shortages
-    } else {
-      "No arrangement was found that helps."
-    }
-  }
+  @understaffing = @plan.shortage_without_breaks()
+  if @proposal is not none { return }
+
+  @notice = if @plan.total_shortage() == 0 { no_shortages } else { nothing_helps }
+  if @staffing_warning() is some(warning) { @notice.add("\n{warning}") }
+}
+
+// Tells her when to call someone in. It goes with the answer to a request for a proposal.
+pub fn App.staffing_warning(self) -> Text? {
+  if @understaffing == 0 { return none }
+  "Even with no breaks, the day is short by {clock.minutes(@understaffing)} agent-minutes."
 }
 
 pub fn App.drop_proposal(edit self) {

@@ -184,6 +184,12 @@ pub fn Plan.total_shortage(self) -> Int {
   total
 }
 
+// Returns the shortage that there would be if everyone worked their whole shift.
+pub fn Plan.shortage_without_breaks(self) -> Int {
+  Plan.new(@needs, @agents.map(each => Agent.new(each.name, each.speaks, each.shift)))
+    .total_shortage()
+}
+
 // Returns how much more is unmet in that quarter hour without the agent than with them, whether or
 // not they have a break then.
 pub fn Plan.cost_of_absence(self, agent: Size, quarter: Quarter) -> Int {

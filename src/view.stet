@@ -10,6 +10,7 @@ import ./language { Language }
 import ./proposal { Proposal }
 
 const bold = Style { bold: true }
+const notice_style = Style { color: :yellow }
 const lanes_per_page = 10
 
 // Each offer that's shown has one of these keys.
@@ -108,6 +109,7 @@ fn show_proposal(app: App, offered: Proposal) {
         "Move {break_count(offered.moves)}: short by {left} agent-minutes, down from {now}.",
         style: bold,
       )
+      if app.staffing_warning() is some(warning) { ui.text(warning, style: notice_style) }
       ui.separator()
       ui.scroll_list("moves", offered.moves.size, position => {
         move = offered.moves[position]
@@ -224,7 +226,7 @@ fn offer_rows(app: App, per_row: Size) -> Rows {
 
 // There's always a row for the notice, so that the chart doesn't jump when one appears.
 fn message_rows(app: App, columns: Size) -> Rows {
-  var rows = tui.wrap([Run { text: app.notice, style: Style { color: :yellow } }], columns)
+  var rows = tui.wrap([Run { text: app.notice, style: notice_style }], columns)
   if rows.is_empty() { rows.push([]) }
   if not app.save_problem.is_empty() {
     rows.append(

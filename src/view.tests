@@ -525,7 +525,8 @@ test "Enter does just what the screen said, and u undoes it in its turn" (seed: 
   }
 
   heading = "Move {rows.size.with_noun("break")}: short by {15 * after.total_shortage()} agent-minutes, down from {15 * before.total_shortage()}."
-  expect top_rows(shown, rows.size + 3) == [heading] + rows + [""]
+  expected = [heading] + expected_warnings(day) + rows + [""]
+  expect top_rows(shown, expected.size + 1) == expected
 
   _ = type_keys(edit app, "\t<")
   if app.plan != after { _ = type_keys(edit app, "u") }
@@ -534,4 +535,31 @@ test "Enter does just what the screen said, and u undoes it in its turn" (seed: 
   expect app.plan == before
   _ = type_keys(edit app, "u")
   expect app.plan == day
+}
+
+test "a proposal leaves French its last speaker, though an offer needn't" {
+  roster = pair_roster(["Mona,meal,12:00,12:30,,12:00,13:00"])
+    .replace("Mona,shift,08:00,16:00,Arabic", "Mona,shift,08:00,16:00,Arabic French")
+  needs =
+    pair_needs(["12:30-13:00"]).replace("12:30,1,0,0", "12:30,1,0,1").replace("08:00,2", "08:00,3")
+  var app = App.new(office.plan_from(roster, needs))
+  offered = type_keys(edit app, "\t")
+  expect offered.contains("Short by 45") and offered.contains("[1] 12:30 fills 15 min")
+  expect type_keys(edit app, "a").lines()[21..23].map(row => row.trim_end())
+    == [nothing_helps, "Even with no breaks, the day is short by 15 agent-minutes."]
+}
+
+fn expected_warnings(day: Plan) -> List<Text> {
+  before_the_day = day.agents.map(owner => owner.breaks.map(_ => -clock.quarters_per_day))
+  minutes = 15 * model.shortage(day, before_the_day)
+  if minutes == 0 { return [] }
+  ["Even with no breaks, the day is short by {minutes} agent-minutes."]
+}
+
+test "she's told just if the day is short with no breaks, with a proposal or without" (seed: u64) {
+  (day, _) = model.tight_day(seed)
+  var app = App.new(day)
+  var shown = type_keys(edit app, each("a", end + "A"))
+  if app.proposal is not none { shown = type_keys(edit app, end) }
+  expect top_rows(shown, 24).filter(row => row.contains("Even with")) == expected_warnings(day)
 }
