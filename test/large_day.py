@@ -3,31 +3,14 @@
 
 It then checks the printed sheet against the saved roster and the needs, by rules of its own.
 """
-import csv
-import fcntl
-import itertools
 import os
-import pty
 import random
 import re
-import select
-import struct
 import subprocess
-import termios
-import time
+
+from helpers import GROUPS, LINES, label, open_screen, quarters, read_roster
 
 AGENTS = 2000
-LINES = ["Arabic", "English", "French"]
-GROUPS = [group for size in (1, 2, 3) for group in itertools.combinations(LINES, size)]
-
-
-def label(quarter):
-    return f"{quarter // 4 % 24:02}:{quarter % 4 * 15:02}"
-
-
-def quarters(start, end):
-    first, last = (int(text[:2]) * 4 + int(text[3:]) // 15 for text in (start, end))
-    return range(first, last or 96)
 
 
 def write_files():
@@ -52,34 +35,11 @@ def write_files():
     return needs
 
 
-def read_roster():
-    with open("roster.csv") as file:
-        return list(csv.DictReader(file))
-
-
 def use_screen():
-    keyboard, terminal = pty.openpty()
-    fcntl.ioctl(terminal, termios.TIOCSWINSZ, struct.pack("4H", 40, 140, 0, 0))
-    command = [os.environ["PROGRAM"], "roster.csv", "needs.csv"]
-    program = subprocess.Popen(command, stdin=terminal, stdout=terminal)
-
-    def press(keys, expected):
-        began, screen = time.monotonic(), b""
-        os.write(keyboard, keys)
-        while expected not in screen:
-            assert select.select([keyboard], [], [], 30)[0], (expected, screen)
-            screen += os.read(keyboard, 65536)
-        print(f"{keys} took {time.monotonic() - began:.2f} s")
-
-    try:
-        press(b"", b"Break lanes")
+    with open_screen() as press:
         press(b"\t", b"[1]")
         press(b"1", b"Moved")
         press(b"n1n1p", b"printer")
-        press(b"q", b"\x1b[?1049l")
-        assert program.wait(30) == 0
-    finally:
-        program.kill()
 
 
 def check_moves(before, after):
