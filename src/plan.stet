@@ -271,7 +271,15 @@ pub fn Plan.move_breaks(edit self, moves: [Move]) {
   claim if succeeds { has_made(old self, self, moves) }
 
   var starts = @agents.map(each => each.breaks.map(pause => pause.time.start))
-  for move in moves { starts[move.lane][move.index] = move.start }
+  for at, move in moves {
+    invariant starts.size == @agents.size and every lane, owner in @agents {
+      starts[lane].size == owner.breaks.size and every index, pause in owner.breaks {
+        starts[lane][index] == start_after(moves[..at], lane, index, pause.time.start)
+      }
+    }
+
+    starts[move.lane][move.index] = move.start
+  }
 
   var agents = List<Agent>()
   for lane, owner in @agents { agents.push(owner.with_starts(starts[lane])) }
