@@ -277,10 +277,26 @@ pub fn App.take_proposal(edit self) {
     @plan == old @plan
   }
 
+  // No break that she asked to have left alone has moved.
+  claim if old @proposal is some(taken) {
+    every lane, owner in (old @plan).agents {
+      every index, pause in owner.breaks {
+        if taken.scope.pins.has((lane, index)) or pause.time.start < taken.scope.earliest {
+          @plan.agents[lane].breaks[index] == pause
+        }
+      }
+    }
+  }
+
+  // The history gains one step, which leads back to the whole day as it was.
+  claim if old @proposal is not none {
+    @undo_moves.last() is some(:all(back))
+      and @undo_moves == old @undo_moves + [:all(back)]
+      and has_made(@plan, old @plan, back)
+  }
+
   taken = @proposal.take() else return
-  @undo_moves.push(:all(taken.moves.map(move => {
-    Move { ..move, start: @plan.agents[move.lane].breaks[move.index].time.start }
-  })))
+  @undo_moves.push(:all(@plan.moves_back(taken.moves)))
 
   change = effect(taken.plan.total_shortage() - @plan.total_shortage())
   @plan = taken.plan

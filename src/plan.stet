@@ -185,9 +185,17 @@ pub fn Plan.total_shortage(self) -> Int {
 }
 
 // Returns the shortage that there would be if everyone worked their whole shift.
-pub fn Plan.shortage_without_breaks(self) -> Int {
+pub fn Plan.shortage_without_breaks(self) -> Int { @without_breaks().total_shortage() }
+
+fn Plan.without_breaks(self) -> Plan {
+  claim result.needs == @needs and result.agents.size == @agents.size
+  claim every lane, owner in result.agents {
+    owner.shift == @agents[lane].shift
+      and owner.speaks == @agents[lane].speaks
+      and owner.breaks.is_empty()
+  }
+
   Plan.new(@needs, @agents.map(each => Agent.new(each.name, each.speaks, each.shift)))
-    .total_shortage()
 }
 
 // Returns how much more is unmet in that quarter hour without the agent than with them, whether or
@@ -284,6 +292,27 @@ pub fn Plan.move_breaks(edit self, moves: [Move]) {
   var agents = List<Agent>()
   for lane, owner in @agents { agents.push(owner.with_starts(starts[lane])) }
   self = Plan.new(@needs, agents)
+}
+
+// Returns the moves that would put those breaks back where they are now.
+pub fn Plan.moves_back(self, moves: [Move]) -> List<Move> {
+  claim every after: Plan {
+    if has_made(self, after, moves) { has_made(after, self, result) }
+  }
+
+  var back = List<Move>()
+  for at, move in moves {
+    invariant every lane, owner in @agents {
+      every index, pause in owner.breaks {
+        start_after(back, lane, index, start_after(moves[..at], lane, index, pause.time.start))
+          == pause.time.start
+      }
+    }
+
+    back.push(Move { ..move, start: @agents[move.lane].breaks[move.index].time.start })
+  }
+
+  back
 }
 
 // Each break that has a move starts at its time, and nothing else has changed.
