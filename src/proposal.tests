@@ -1,6 +1,9 @@
-import ./model { Starts }
-import ./office { pair_needs, pair_roster }
+import ./agent { Agent }
 import ./clock
+import ./language { Need }
+import ./model { Starts }
+import ./needs { Needs }
+import ./office { pair_needs, pair_roster }
 
 fn summary(day: Plan, scope: Scope = Scope {}) -> Text {
   found = find(day, scope) else return "nothing"
@@ -136,4 +139,24 @@ fn better_retiming(day: Plan, scope: Scope, starts: Starts) -> (Move, Move)? {
 test "a proposal keeps the rules, moves nobody for nothing, and can't be bettered" (seed: u64) {
   (day, scope) = model.tight_day(seed)
   expect_good_proposal(day, scope)
+}
+
+// The search treats like breaks as one, though each has its own pin and its own neighbors.
+test "that's so too when several agents have a break at the same time" (seed: u64) {
+  set_time_limit(120s)
+  (day, scope) = model.tight_day(seed)
+  twins = day.agents.map(owner => {
+    var twin = Agent.new("Twin of {owner.name}", owner.speaks, owner.shift)
+    for pause in owner.breaks.first_items(2) { twin.add_break(pause) }
+    twin
+  })
+
+  by_quarter = day.needs.by_quarter.map(need => {
+    Need { arabic: 2 * need.arabic, english: 2 * need.english, french: 2 * need.french }
+  })
+
+  expect_good_proposal(
+    Plan.new(Needs { hours: day.hours(), by_quarter }, day.agents + twins),
+    scope,
+  )
 }
