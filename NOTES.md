@@ -2,8 +2,8 @@
 
 ## Open questions
 - Should a proposal also keep every needed line answered? Rule 15 keeps a speaker of each language
-  available, as the ticket asks. But one bilingual agent can be the last speaker of two, and can only
-  answer one. For now that may be proposed, if it lowers the day's shortage.
+  available, as the ticket asks. But one bilingual agent can be the last speaker of two, and can
+  only answer one. For now that may be proposed, if it lowers the day's shortage.
 
 ## Rules that must always hold
 1. An agent covers one line at a time, in a language they speak, and only while on shift and not
@@ -26,8 +26,10 @@
 12. A proposal never moves a pinned break. With `A`, it moves none from or to before the cursor.
 13. A proposal moves a break with no window by at most 90 minutes. If that's a meal or a rest, none
     of it ends up in the shift's first or last hour.
-14. A meal or a rest that a proposal moves ends up an hour clear of the agent's other meals and rests.
-15. A proposal never takes the last available speaker of a language from a quarter hour that needs it.
+14. A meal or a rest that a proposal moves ends up an hour clear of the agent's other meals and
+    rests.
+15. A proposal never takes the last available speaker of a language from a quarter hour that needs
+    it.
 16. No retiming of one or two breaks within those rules would lower a proposal's shortage, or the
     day's if there's no proposal. Putting any one break back would raise it or break a rule.
 17. A proposal is taken, saved and undone whole, or not at all. It changes nothing before Enter.
@@ -77,6 +79,8 @@
 - Among times that leave the same shortage, a proposal prefers to leave a break alone, and then the
   nearest, and then the earlier.
 - With `A`, the figures are still the whole day's, including the one for a day with no breaks.
+- If there's no proposal, the figure for a day with no breaks is part of the message, and goes at
+  the next key.
 - A proposal is shown in place of the chart. Only Enter, Esc, `q` and the keys that scroll it work
   there. An earlier save that failed is still shown, and tried again.
 - Taking or undoing a proposal leaves the cursor where it is.

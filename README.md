@@ -1,7 +1,8 @@
 # Break lanes
 A full-screen terminal program for a contact center's team leader. Each agent has a lane of calls,
 breaks and coaching. As you move a break, the program reassigns the agents among the Arabic, English
-and French lines, shows what's still short and why, and offers better times.
+and French lines, shows what's still short and why, and offers better times. It can also propose new
+times for the whole day.
 
     stet build
     cp sample/*.csv tmp/
@@ -25,8 +26,9 @@ French needs 2, and only 1 available agent speaks it.
 Mona Adel: meal 13:00-13:30
 [1] 13:30 fills 30 min    [2] 14:30 fills 30 min    [3] 15:15 fills 30 min
 ```
-A capital is the line that an agent answers, and a small letter is a break. Below the lanes, a
-number is how many agents a line is short, `·` means just covered, and `+` means some to spare.
+`A`, `E` or `F` is the line that an agent answers, and a small letter is a break. A pinned break is
+`M`, `P`, `C` or `R`. Below the lanes, a number is how many agents a line is short, `·` means just
+covered, and `+` means some to spare.
 
 | Key | What it does |
 |-|-|
@@ -35,12 +37,35 @@ number is how many agents a line is short, `·` means just covered, and `+` mean
 | `n` | Go to the next shortage, and to a break that causes it |
 | `<` `>` or `,` `.` | Move the break earlier or later |
 | `1` to `6` | Move it to a time that's offered |
-| `u` | Undo a move |
+| `x` | Pin or unpin the break. Proposals leave a pinned break alone, but you can still move it |
+| `a` | Propose new times for the whole day |
+| `A` | The same for a day that's under way: no break is moved from or to before the cursor |
+| `u` | Undo a move, or a whole proposal |
 | `p` | Write everyone's day to day-sheet.txt in the working folder, replacing the last one |
 | `r` | Load both files again |
 | `?`, `q` | Help, quit |
 
 Each move is saved in the roster at once. Only that break's `from` and `to` cells change.
+
+## Proposals
+    Move 2 breaks: short by 0 agent-minutes, down from 15.
+    Mona: prayer 12:00 to 12:15
+    Mona: meal 12:15 to 11:45
+
+The arrows, PgUp, PgDn, Home and End scroll the list. Enter takes all of it in one save, Esc drops
+it, and `q` quits without it. If the day would be short even with no breaks, you're told by how
+much, so that you can call someone in.
+
+A proposal keeps the rules on lengths, shifts, windows and overlaps, and these, which don't limit
+your own moves:
+1. A break with no window moves at most 90 minutes. A protected one may go anywhere in its window.
+2. A meal or a rest with no window isn't moved into the shift's first or last hour.
+3. A meal or a rest that's moved ends up an hour clear of the agent's other meals and rests.
+4. No quarter hour that needs a language loses its last available speaker of it.
+
+It may not be the best day possible, but retiming any one or two breaks wouldn't improve it, and
+nobody is moved for nothing. Pins aren't saved, and `r` keeps them just when it keeps undo's
+history.
 
 ## The files
 Both are CSV in UTF-8, and may have other columns of your own. Every time is on a quarter hour. The
@@ -89,11 +114,21 @@ These hold of moves.
 - A move succeeds exactly when the break would be inside the shift, inside its window, and clear of
   the agent's other breaks. It changes that break's time and not its length. Every other break, and
   all windows, shifts, languages and needs, stay as they were. A refused move changes nothing.
-- A step earlier or later, an offer that's taken and an undo each make at most one such move, and
-  ask for it to be saved. A step goes to the nearest time that way that's allowed, if there is one,
-  and an undo goes to the latest time in its history.
+- A step earlier or later, an offer that's taken and the undo of either each make at most one such
+  move, and ask for it to be saved. A step goes to the nearest time that way that's allowed, if
+  there is one, and an undo goes to the latest time in its history.
 - The offers have each other time that's allowed, once, and no more. They're in order of shortage,
   and then of nearness. Taking one changes the day's shortage by just the amount in the offer.
+
+These hold of proposals. The search isn't proved. Its answer is checked on every call, by code that
+is, and one that failed the check would be a panic, and never shown.
+- A proposed day is the present one with just the proposal's moves made. It's less short, and keeps
+  every break's length, the rules on shifts, windows and overlaps, and the four rules above.
+- It moves no break that was pinned when you asked, and with `A`, none from or to before the cursor.
+- Asking for a proposal, or dropping it, changes neither the day nor undo's history, and asks for no
+  save.
+- Taking it makes the day just the proposed one, and adds one step to undo's history. Undoing that
+  step from that day puts every break back. Both ask for a save.
 
 These hold of the times in the roster, once each cell has been read as a time on the clock.
 - A shift or a break is read as starting at `from`, and lasting until the clock reaches `to`. Those
@@ -114,13 +149,20 @@ and an agent's languages just as the program does, so those lookups are only tes
   matching names, giving each agent the times from their own rows, and finding the first mistake. So
   is which long windows are backward on a night's needs.
 - Saving and loading again, noticing lost moves, what each key calls, and that undo's history has
-  the times that the breaks had.
+  the times that the breaks had before a move by hand, and still has the right ones after `r`.
+- That a proposal is found whenever retiming one or two breaks would help, that no such retiming
+  improves it, and that nobody is moved for nothing. Small generated days are compared with a model
+  that tries every pair of moves.
+- A proposal's heading and rows, the figure for a day with no breaks, which break `x` pins, and that
+  the roster file has all of a proposal or none of it, whatever fails.
 - Putting the plan on the screen and on paper, which includes turning shortages into minutes and
   showing the first six offers. Both are read back and compared with the plan on generated days.
 - Which lines a reason names, how else a shortage is shared between lines, and that an agent stays
   on a line until another wants them.
 - Speed. With 2,000 agents and a 24-hour day, a move takes about 0.2 s. That grows faster than the
-  team does, to about 6 s with 8,000.
+  team does, to about 6 s with 8,000. With five breaks each, a proposal takes under 0.1 s for 200
+  agents, and under 0.5 s for 2,000. The slowest days tried took 1.6 s and 47 s, with breaks of up
+  to three hours that could each go anywhere in a shift of nearly 24 hours.
 
 Each save checks at run time that nothing else has changed the roster, though it can't see a program
 that writes in the same instant. If a spreadsheet saves an older copy over your moves, `r` names
