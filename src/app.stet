@@ -193,6 +193,7 @@ pub fn App.nudge(edit self, direction: Direction) {
   index = @agent().break_at(@quarter) else return @notice.add(nothing_selected)
   pause = @agent().breaks[index]
   for distance in 1..@agent().shift.length() {
+    // No nearer time that way is allowed.
     invariant every tried: Quarter {
       if 0 < (tried - pause.time.start) * direction.step < distance {
         not has_room(@agent(), index, tried)
