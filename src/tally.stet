@@ -2,7 +2,6 @@
 //
 // A quarter hour's shortage is the most that any group of lines lacks (cover.least_unmet). So one
 // more absence adds to it just if the agent speaks a language of a group that lacks that much.
-import arrays
 import ./clock { Quarter, Span }
 import ./language { Language, Languages, Need }
 import ./plan { Plan }
@@ -60,13 +59,12 @@ fn Slot.count(edit self, speaks: Languages, change: Int) {
 pub fn Tally.of(day: Plan) -> Tally {
   var slots = List<Slot>()
   for at, need in day.needs.by_quarter {
-    lacks = arrays.map(groups, group => Language.all.sum(line => if group.at(line) {
-      Int(need.at(line))
-    } else {
-      0
-    }))
+    var slot = Slot { need, lacks: [0; 7] }
+    for position, group in groups {
+      slot.lacks[position] =
+        Language.all.sum(line => if group.at(line) { Int(need.at(line)) } else { 0 })
+    }
 
-    var slot = Slot { need, lacks }
     for each in day.agents {
       if each.is_available(day.hours().start + at) { slot.count(each.speaks, 1) }
     }
