@@ -1,9 +1,10 @@
 # Notes
 
 ## Open questions
-- Should a proposal also keep every needed line answered? Rule 15 keeps a speaker of each language
-  available, as the ticket asks. But one bilingual agent can be the last speaker of two, and can
-  only answer one. For now that may be proposed, if it lowers the day's shortage.
+- Should breaks of different lengths be made to fit when they're swapped? For now each takes the
+  other's start and keeps its own length (rule 3), and a swap that would then break rule 4 is
+  refused. So a rest at 12:00-12:15 can't be swapped with its owner's meal at 12:15-12:45, though
+  they'd fit in the other order if the rest started at 12:30.
 
 ## Rules that must always hold
 1. An agent covers one line at a time, in a language they speak, and only while on shift and not
@@ -29,10 +30,16 @@
 14. A meal or a rest that a proposal moves ends up an hour clear of the agent's other meals and
     rests.
 15. A proposal never takes the last available speaker of a language from a quarter hour that needs
-    it.
+    it. One bilingual agent may count as the last speaker of two languages, and the chart shows
+    what's left short.
 16. No retiming of one or two breaks within those rules would lower a proposal's shortage, or the
     day's if there's no proposal. Putting any one break back would raise it or break a rule.
 17. A proposal is taken, saved and undone whole, or not at all. It changes nothing before Enter.
+18. A swap is made, saved and undone whole, or not at all.
+19. A swap moves no break but those two, and changes the day's shortage by just what it says. Each
+    takes the other's start, and keeps its own length, window and pin.
+20. A swap is refused just if the day that it would leave breaks rule 4. Shortages, pins and rules
+    13 to 15 don't stop it.
 
 ## Other rules
 - The shortage that's shown is the least total possible. When two lines both want the last bilingual
@@ -83,7 +90,14 @@
   the next key.
 - A proposal is shown in place of the chart. Only Enter, Esc, `q` and the keys that scroll it work
   there. An earlier save that failed is still shown, and tried again.
-- Taking or undoing a proposal leaves the cursor where it is.
+- Taking or undoing a proposal, or making or undoing a swap, leaves the cursor where it is.
 - A pin stays with its break when that's moved by hand. Pinning isn't a move, so `u` doesn't undo
   it, and `u` puts back a break that's been pinned since it moved.
+- A swap that's refused says which break wouldn't fit and why, naming the marked one if neither
+  would. The mark stays, so that she can choose another.
+- A command drops the mark even if it then has nothing to do, as `u` may not. A key that isn't a
+  command keeps it, and so does a save that's tried again. Other messages appear below the question.
+- Two breaks that start together can be swapped. Nothing changes, but it takes its turn at `u`.
+- If an agent's two breaks of one kind and length are swapped, an older copy of the roster still has
+  such a break at both times, so neither move is called lost.
 - The screen and the sheet show midnight as 00:00, so a shift of 00:00 to 24:00 reads 00:00-00:00.
