@@ -97,6 +97,9 @@ The roster has a row for each agent's `shift`, and one for each `meal`, `prayer`
 - **Night shifts.** An agent has one shift, within the needs' hours, so needs of 00:00-24:00 can't
   hold 22:00 to 06:00, whole or in two parts. Write the shift in one row, and have the needs run
   past midnight, such as with rows from 20:00 to 07:45.
+- **Bilingual agents in proposals.** One agent may count as the last speaker of two languages,
+  though they can only answer one. So a proposal that lowers the day's shortage may leave a needed
+  line unanswered. Once you take it, the chart shows what's left short.
 
 ## What's proved
 These hold of the plan from which the screen and the sheet are drawn.

@@ -549,6 +549,16 @@ test "a proposal leaves French its last speaker, though an offer needn't" {
     == [nothing_helps, "Even with no breaks, the day is short by 15 agent-minutes."]
 }
 
+test "one agent may be a proposal's last speaker of two languages, and the shortage is shown" {
+  roster = pair_roster(["Omar,meal,12:00,12:30,,12:00,13:00"])
+    .replace("Mona,shift,08:00,16:00,Arabic", "Mona,shift,08:00,16:00,Arabic French")
+  needs = pair_needs(["12:30-13:00"]).replace("12:30,1,0,0", "12:30,1,0,1")
+  var app = App.new(office.plan_from(roster, needs))
+  expect type_keys(edit app, "a").contains("Omar: meal 12:00 to 12:30")
+  taken = type_keys(edit app, "\rn")
+  expect taken.contains("Short by 15") and taken.contains("French has 0, needs 1")
+}
+
 fn expected_warnings(day: Plan) -> List<Text> {
   before_the_day = day.agents.map(owner => owner.breaks.map(_ => -clock.quarters_per_day))
   minutes = 15 * model.shortage(day, before_the_day)
