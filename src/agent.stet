@@ -19,6 +19,10 @@ pub fn Break.protection(self) -> Text {
   if @window is some(window) { ", protected within {window.text()}" } else { "" }
 }
 
+fn Break.starting_at(self, start: Quarter) -> Break {
+  Break { ..self, time: Span { start, end: start + @time.length() } }
+}
+
 pub type Agent {
   pub readonly name: Text,
   pub readonly speaks: Languages,
@@ -76,7 +80,7 @@ pub fn Agent.add_break(edit self, pause: Break) {
     == (is_in_bounds(pause.time.start, pause.time.end, @shift, pause.window)
       and every other in old @breaks { is_clear_of(pause.time.start, pause.time.end, other) })
 
-  if @refusal(pause, replacing: none) is some(reason) { fail reason }
+  if @refusal(pause, among: @breaks, replacing: none) is some(reason) { fail reason }
   @breaks.push(pause)
 }
 
@@ -140,16 +144,27 @@ pub fn Agent.move_refusal(self, index: Size, start: Int) -> Refusal? {
 
   pause = @breaks[index]
   if not @shift.start <= start <= @shift.end - pause.time.length() { return :outside_shift }
-  @refusal(Break { ..pause, time: Span { start, end: start + pause.time.length() } }, index)
+  @refusal(pause.starting_at(start), among: @breaks, replacing: index)
 }
 
-fn Agent.refusal(self, pause: Break, replacing: Size?) -> Refusal? {
+// Returns why a break wouldn't fit if it swapped starts with another of the agent's, or none if it
+// would.
+pub fn Agent.swap_refusal(self, index: Size, other: Size) -> Refusal? {
+  require index < @breaks.size, other < @breaks.size
+
+  var swapped = copy @breaks
+  swapped[index] = @breaks[index].starting_at(@breaks[other].time.start)
+  swapped[other] = @breaks[other].starting_at(@breaks[index].time.start)
+  @refusal(swapped[index], among: swapped, replacing: index)
+}
+
+fn Agent.refusal(self, pause: Break, among: [Break], replacing: Size?) -> Refusal? {
   if not @shift.contains(pause.time) { return :outside_shift }
   if pause.window is some(window) and not window.contains(pause.time) {
     return :outside_window(window)
   }
 
-  for index, other in @breaks {
+  for index, other in among {
     if replacing != index and other.time.overlaps(pause.time) { return :overlaps(other) }
   }
 

@@ -1,5 +1,5 @@
 // The whole day: everyone's breaks, and who answers which line in each quarter hour.
-import ./agent { Agent, has_room, is_free, is_retimed }
+import ./agent { Agent, Break, Refusal, has_room, is_free, is_retimed }
 import ./clock { Quarter, Span }
 import ./cover { Coverage }
 import ./language { Language, Languages, Need }
@@ -313,6 +313,32 @@ pub fn Plan.moves_back(self, moves: [Move]) -> List<Move> {
   }
 
   back
+}
+
+// One of an agent's breaks, wherever it's moved.
+pub data BreakId { lane: Size, index: Size }
+
+pub fn Plan.break_of(self, id: BreakId) -> Break { @agents[id.lane].breaks[id.index] }
+
+// The break that stops a swap, and why.
+pub data Misfit { id: BreakId, reason: Refusal }
+
+// Returns the moves that give each break the other's start. It fails unless both would fit.
+pub fn Plan.swap_moves(self, first: BreakId, second: BreakId) -> List<Move> {
+  [@half_of_swap(first, second), @half_of_swap(second, first)]
+}
+
+fn Plan.half_of_swap(self, id: BreakId, other: BreakId) -> Move {
+  owner = @agents[id.lane]
+  start = @break_of(other).time.start
+  refusal = if id.lane == other.lane {
+    owner.swap_refusal(id.index, other.index)
+  } else {
+    owner.move_refusal(id.index, start)
+  }
+
+  if refusal is some(reason) { fail Misfit { id, reason } }
+  Move { lane: id.lane, index: id.index, start }
 }
 
 // Each break that has a move starts at its time, and nothing else has changed.
