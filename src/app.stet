@@ -3,7 +3,7 @@ import ./agent { Agent, Break, has_room, name_key }
 import ./bottleneck
 import ./clock { Quarter, Span }
 import ./offers { Offer }
-import ./plan { Move, Plan, has_made, is_moved }
+import ./plan { BreakId, Move, Plan, has_made, is_moved }
 import ./proposal { Proposal, is_sound }
 import ./proposal_rules { Scope }
 
@@ -14,6 +14,8 @@ pub type App {
   pub readonly quarter: Quarter,
   // The lane and the index of each break that proposals have to leave alone.
   pub readonly pins: Set<(Size, Size)> = Set(),
+  // The break that she wants to swap with another.
+  pub readonly mark: BreakId? = none,
   // The proposal that's open, which she has yet to take or drop.
   pub readonly proposal: Proposal? = none,
   // The day's shortage with no breaks, as of her last request. It's too slow to find at every key.
@@ -32,7 +34,7 @@ pub type App {
 }
   claim if @proposal is some(offered) { is_sound(offered, @plan) }
 
-// What one `u` does: take back a move by hand, or all of a proposal's.
+// What one `u` does: take back a move by hand, or all of a swap's or a proposal's.
 type Undo = one(Move) | all(List<Move>)
 
 pub type Request = save | reload | print
@@ -66,6 +68,7 @@ pub fn App.replace_plan(edit self, take plan: Plan) {
     }
   }
 
+  @mark = none
   @proposal = none
   @plan = plan
   @move_cursor(0, 0)
@@ -238,6 +241,45 @@ pub fn App.take_offer(edit self, position: Size) {
 fn App.move_selected(edit self, index: Size, start: Quarter) {
   @undo_moves.push(:one(Move { lane: @lane, index, start: @agent().breaks[index].time.start }))
   @apply(Move { lane: @lane, index, start })
+}
+
+// Marks the selected break, or swaps it with the one that's marked.
+pub fn App.mark_or_swap(edit self) {
+  index = @agent().break_at(@quarter) else return @notice.add(nothing_selected)
+  chosen = BreakId { lane: @lane, index }
+  match @mark {
+    none => @mark = chosen
+    some(marked) => if marked == chosen { @drop_mark() } else { @swap(marked, chosen) }
+  }
+}
+
+pub fn App.drop_mark(edit self) { @mark = none }
+
+pub fn App.swap_question(self) -> Text? {
+  "Swap {@break_name(try @mark)} with which break? Select it and press s."
+}
+
+// If the swap is refused, the mark stays, so that she can choose another break.
+fn App.swap(edit self, first: BreakId, second: BreakId) {
+  moves = @plan.swap_moves(first, second) catch misfit {
+    return @notice.add("Not swapped: {@break_name(misfit.id)} would be {misfit.reason.text()}.")
+  }
+
+  @mark = none
+  @proposal = none
+  @undo_moves.push(:all(@plan.moves_back(moves)))
+
+  before = @plan.total_shortage()
+  @plan.move_breaks(moves) catch _ { panic("both breaks fit") }
+  for move in moves { @moved_breaks.push_unique((move.lane, move.index)) }
+  @request = :save
+
+  change = effect(@plan.total_shortage() - before)
+  @notice = "Swapped {@break_name(first)} and {@break_name(second)}: {change}."
+}
+
+fn App.break_name(self, id: BreakId) -> Text {
+  "{@plan.agents[id.lane].name}'s {@plan.break_of(id).kind.name}"
 }
 
 // Opens a proposal for the whole day or for the rest of it, or says why there's none.

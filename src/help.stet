@@ -11,10 +11,11 @@ const keys: [(Str, Str)] = [
   ("n", "go to the next shortage, and a break that causes it"),
   ("< >", "move the selected break earlier or later (also , .)"),
   ("1-6", "move it to a time that's offered"),
+  ("s", "mark it, then s on another swaps them; Esc cancels"),
   ("x", "pin or unpin it; proposals leave a pinned break alone"),
   ("a", "propose new times; Enter takes them, Esc drops them"),
   ("A", "the same, but only from the cursor's quarter hour on"),
-  ("u", "undo a move or a proposal; each is saved as it's made"),
+  ("u", "undo a move, swap or proposal; each is saved at once"),
   ("p", "write everyone's day to day-sheet.txt"),
   ("r", "load the roster and the needs again"),
   ("q", "quit"),

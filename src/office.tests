@@ -166,3 +166,22 @@ pub fn pair_needs(quiet: [Str]) -> Text {
 
   text
 }
+
+// Mona, Omar and Sara work from 08:00 to 16:00 on Arabic, and Mona speaks French too. Each meal is
+// written as in "12:00,12:30".
+pub fn trio_roster(monas_meal: Str = "12:00,12:30", omars_meal: Str = "13:00,13:30") -> Text {
+  """
+    agent,activity,from,to,languages,window_from,window_to
+    Mona,shift,08:00,16:00,Arabic French,,
+    Mona,meal,{monas_meal},,,
+    Omar,shift,08:00,16:00,Arabic,,
+    Omar,meal,{omars_meal},,,
+    Sara,shift,08:00,16:00,Arabic,,
+
+    """
+}
+
+// One is needed on Arabic all day, and one on French from 12:00 to 12:30.
+pub const trio_needs = pair_needs(["08:00-16:00"])
+  .replace("12:00,1,0,0", "12:00,1,0,1")
+  .replace("12:15,1,0,0", "12:15,1,0,1")

@@ -64,10 +64,11 @@ fn show_day(edit app: App) {
 
   cursor_keys(edit app)
   moving_keys(edit app)
-  if ui.is_pressed(:char('p'), help: "print") { app.request = :print }
-  if ui.is_pressed(:char('r')) { app.request = :reload }
-  if ui.is_pressed(:char('?'), help: "help") { app.shows_help = true }
-  if ui.is_pressed(:char('q'), help: "quit") { ui.quit() }
+  swap_keys(edit app)
+  if take_command(edit app, 'p', help: "print") { app.request = :print }
+  if take_command(edit app, 'r') { app.request = :reload }
+  if take_command(edit app, '?', help: "help") { app.shows_help = true }
+  if take_command(edit app, 'q', help: "quit") { ui.quit() }
   if app.shows_help and help.show() { app.shows_help = false }
 }
 
@@ -87,16 +88,31 @@ fn cursor_keys(edit app: App) {
 
 // The comma and the period share their keys with < and >, and save holding Shift.
 fn moving_keys(edit app: App) {
-  if ui.is_pressed(:char('<'), help: "earlier") or ui.is_pressed(:char(',')) { app.nudge(:earlier) }
-  if ui.is_pressed(:char('>'), help: "later") or ui.is_pressed(:char('.')) { app.nudge(:later) }
-  for position, key in offer_keys {
-    if ui.is_pressed(:char(key)) { app.take_offer(position) }
+  if take_command(edit app, '<', help: "earlier") or take_command(edit app, ',') {
+    app.nudge(:earlier)
   }
 
-  if ui.is_pressed(:char('a'), help: "arrange") { app.propose(from_cursor: false) }
-  if ui.is_pressed(:char('A')) { app.propose(from_cursor: true) }
-  if ui.is_pressed(:char('x')) { app.toggle_pin() }
-  if ui.is_pressed(:char('u'), help: "undo") { app.undo() }
+  if take_command(edit app, '>', help: "later") or take_command(edit app, '.') { app.nudge(:later) }
+  for position, key in offer_keys {
+    if take_command(edit app, key) { app.take_offer(position) }
+  }
+
+  if take_command(edit app, 'a', help: "arrange") { app.propose(from_cursor: false) }
+  if take_command(edit app, 'A') { app.propose(from_cursor: true) }
+  if take_command(edit app, 'x') { app.toggle_pin() }
+  if take_command(edit app, 'u', help: "undo") { app.undo() }
+}
+
+fn swap_keys(edit app: App) {
+  if ui.is_pressed(:char('s')) { app.mark_or_swap() }
+  if ui.is_pressed(:escape) { app.drop_mark() }
+}
+
+// Returns true when that key is pressed. Unlike a move of the cursor, a command drops any mark.
+fn take_command(edit app: App, key: Char, help: Str = "") -> Bool {
+  if not ui.is_pressed(:char(key), help: help) { return false }
+  app.drop_mark()
+  true
 }
 
 fn show_proposal(app: App, offered: Proposal) {
@@ -226,7 +242,13 @@ fn offer_rows(app: App, per_row: Size) -> Rows {
 
 // There's always a row for the notice, so that the chart doesn't jump when one appears.
 fn message_rows(app: App, columns: Size) -> Rows {
-  var rows = tui.wrap([Run { text: app.notice, style: notice_style }], columns)
+  var rows: Rows = []
+  for text in [app.swap_question() else "", app.notice] {
+    if not text.is_empty() {
+      rows.append(tui.wrap([Run { text, style: notice_style }], columns))
+    }
+  }
+
   if rows.is_empty() { rows.push([]) }
   if not app.save_problem.is_empty() {
     rows.append(

@@ -224,7 +224,15 @@ test "? explains the chart, and keys move nothing until it's closed" {
 test "the help fits on an ordinary screen, from its first row to its last" {
   shown = screen_after("?")
   expect shown.contains(
-    each("Calls ", "x       pin", "a       propose", "A       the same", "close")
+    each(
+      "Help",
+      "Calls ",
+      "s       mark",
+      "x       pin",
+      "a       propose",
+      "A       the same",
+      "close",
+    )
   )
 }
 
@@ -253,6 +261,8 @@ test "whatever keys are pressed, breaks stay whole and in bounds, and can be put
     left,
     right,
     "x",
+    "s",
+    "s\ts",
     "a\r",
     "A\r",
   ]
@@ -281,7 +291,7 @@ test "whatever hours the needs are given, the same roster's moves can be undone"
   has_wide_windows: Bool,
   choices: [u8; 6],
 ) {
-  keys: [Str] = ["\t", "\t<", "\t>", "\t1", "a\r"]
+  keys: [Str] = ["\t", "\t<", "\t>", "\t1", "a\r", "\ts\ts"]
   hours = drawn.plan().hours()
   text =
     drawn.roster_csv().replace(",,,\n", if has_wide_windows { ",,00:00,24:00\n" } else { ",,,\n" })
@@ -436,6 +446,7 @@ test "no other key touches the day, the pins or the cursor while a proposal is o
     "1",
     "u",
     "x",
+    "s",
     "r",
     "p",
     "a",
@@ -572,4 +583,64 @@ test "she's told just if the day is short with no breaks, with a proposal or wit
   var shown = type_keys(edit app, each("a", end + "A"))
   if app.proposal is not none { shown = type_keys(edit app, end) }
   expect top_rows(shown, 24).filter(row => row.contains("Even with")) == expected_warnings(day)
+}
+
+const mona_question = "Swap Mona's meal with which break? Select it and press s."
+
+fn trio_app(more_rows: Str = "") -> App {
+  App.new(office.plan_from(office.trio_roster() + more_rows, office.trio_needs))
+}
+
+test "the question stays while the cursor moves, and at a key that does nothing" {
+  var app = trio_app()
+  key = each(up, down, left, right, home, end, "\x1b[5~", page_down, "\t", back_tab, "n", "z", "\r")
+  expect type_keys(edit app, "\ts" + key).contains(mona_question) and app.request is none
+}
+
+test "another message doesn't hide the question" {
+  var app = App.new(
+    office.plan_from(office.trio_roster(), office.trio_needs.replace("15:00,1,0", "15:00,1,1"))
+  )
+  expect type_keys(edit app, "\tsnn").lines()[21..23].map(row => row.trim_end())
+    == [mona_question, "Nobody who could help is on a break then."]
+  expect type_keys(edit app, "s").lines()[21..23].map(row => row.trim_end())
+    == [mona_question, "There's no break under the cursor. Tab selects one."]
+}
+
+test "s anywhere on the marked break drops the mark, as Esc does" {
+  expect screen_after("\ts" + right + each("s", escape)) == screen_after("\t" + right)
+}
+
+test "any other command drops the mark, and does its usual job" {
+  key = each("<", ">", ",", ".", "1", "6", "x", "a", "A", "u", "p", "r", "?", "q")
+  var marked = trio_app(), plain = trio_app()
+  expect type_keys(edit marked, "\ts").contains(mona_question)
+  _ = type_keys(edit plain, "\t")
+  expect type_keys(edit marked, key) == type_keys(edit plain, key) and marked == plain
+}
+
+test "one agent's breaks can be swapped, and a pin stays with its break" {
+  var app = trio_app("Sara,rest,10:00,10:15,,,\nSara,coaching,15:45,16:00,,,\n")
+  swapped = type_keys(edit app, "\t\t\txs\ts")
+  expect swapped.contains("Swapped Sara's rest and Sara's coaching: no change.")
+  expect top_rows(swapped, 24).has("Sara: rest 15:45-16:00, pinned")
+  expect top_rows(type_keys(edit app, back_tab), 24).has("Sara: coaching 10:00-10:15")
+}
+
+test "a swap that doesn't fit says why, and leaves her to choose another break" {
+  (row, reason) = each(
+    ("Sara,rest,15:45,16:00,,,", "Mona's meal would be outside the shift"),
+    (
+      "Sara,prayer,15:00,15:15,,14:30,15:30",
+      "Sara's prayer would be outside its protected window, 14:30-15:30",
+    ),
+  )
+  var app = trio_app(row)
+  _ = type_keys(edit app, "\ts\t\t")
+  before = copy app
+  refused = type_keys(edit app, "s")
+  expect refused.contains("Not swapped: {reason}.") and refused.contains(mona_question)
+  app.notice.clear()
+  expect app == before
+  expect type_keys(edit app, back_tab + "s").contains("Swapped Mona's meal and Omar's meal")
 }
