@@ -1,4 +1,5 @@
-// The rules for proposals, written from the ticket's words alone, and days to try them on.
+// The rules for proposals and swaps, written from the tickets' words alone, and days to try them
+// on.
 import random
 import ./agent { Agent, Break, Kind }
 import ./clock { Span }
@@ -79,6 +80,22 @@ pub fn is_fair_to(day: Plan, scope: Scope, lane: Size, starts: [Int]) -> Bool {
       is_apart =
         end + clear <= starts[position] or starts[position] + other.time.length() + clear <= start
       if position != index and not is_apart { return false }
+    }
+  }
+
+  true
+}
+
+// The rules for her own moves: each break is inside its shift and its window, and over no other.
+pub fn fits(day: Plan, starts: Starts) -> Bool {
+  for lane, owner in day.agents {
+    var away = Set<Int>()
+    for index, pause in owner.breaks {
+      for quarter in starts[lane][index]..starts[lane][index] + pause.time.length() {
+        is_inside = owner.shift.has(quarter) and (pause.window else owner.shift).has(quarter)
+        if not is_inside or away.has(quarter) { return false }
+        away.add(quarter)
+      }
     }
   }
 

@@ -1,7 +1,7 @@
 // A Session runs the view with no terminal.
 import ./model
 import ./office { pair_needs, pair_roster, small_plan }
-import ./plan { Plan }
+import ./plan { BreakId, Plan }
 import ./proposal_rules { Scope }
 import ./roster as roster_file
 
@@ -338,16 +338,19 @@ test "a digit does what the screen offered beside it" (drawn: office.SmallDay, t
       continue
     }
 
-    minutes = 15 * (taken.plan.total_shortage() - before)
-    words = if minutes < 0 {
-      "fills {-minutes} min"
-    } else if minutes > 0 {
-      "opens {minutes} min"
-    } else {
-      "no change"
-    }
-
+    words = expected_effect(taken.plan.total_shortage() - before)
     expect screen.contains("[{key}] {clock.label(taken.quarter)} {words}")
+  }
+}
+
+fn expected_effect(change: Int) -> Text {
+  minutes = 15 * change
+  if minutes < 0 {
+    "fills {-minutes} min"
+  } else if minutes > 0 {
+    "opens {minutes} min"
+  } else {
+    "no change"
   }
 }
 
@@ -643,4 +646,44 @@ test "a swap that doesn't fit says why, and leaves her to choose another break" 
   app.notice.clear()
   expect app == before
   expect type_keys(edit app, back_tab + "s").contains("Swapped Mona's meal and Omar's meal")
+}
+
+fn break_ids(day: Plan) -> List<BreakId> {
+  var ids = List<BreakId>()
+  for lane, owner in day.agents {
+    for index in 0..owner.breaks.size { ids.push(BreakId { lane, index }) }
+  }
+
+  ids
+}
+
+// Does what s does on the break's last quarter hour, and returns its name.
+fn choose(edit app: App, id: BreakId) -> Text {
+  pause = app.plan.agents[id.lane].breaks[id.index]
+  app.move_cursor(id.lane - app.lane, pause.time.end - 1 - app.quarter)
+  app.mark_or_swap()
+  "Agent {id.lane}'s {pause.kind.name}"
+}
+
+test "any two breaks are swapped just if they fit, with the effect that's said" (seed: u64) {
+  (day, _) = model.tight_day(seed)
+  was = model.starts_of(day)
+  for first in break_ids(day) {
+    for second in break_ids(day).filter(id => id != first) {
+      var app = App.new(day), starts = copy was
+      names = "{choose(edit app, first)} and {choose(edit app, second)}"
+      starts[first.lane][first.index] = was[second.lane][second.index]
+      starts[second.lane][second.index] = was[first.lane][first.index]
+      if model.fits(day, starts) {
+        change = model.shortage(day, starts) - model.shortage(day, was)
+        expect app.notice == "Swapped {names}: {expected_effect(change)}."
+        expect model.starts_of(app.plan) == starts
+      } else {
+        expect app.notice.starts_with("Not swapped") and app.plan == day and app.request is none
+      }
+
+      app.undo()
+      expect app.plan == day
+    }
+  }
 }

@@ -42,6 +42,26 @@ def use_screen():
         press(b"n1n1p", b"printer")
 
 
+def swap_and_undo(before):
+    """Swaps the first agent's meal with a colleague's at another time in the same shift."""
+    shifts, meals = before[0::3], before[1::3]
+    other = next(
+        lane
+        for lane in range(AGENTS)
+        if shifts[lane]["from"] == shifts[0]["from"] and meals[lane]["from"] != meals[0]["from"]
+    )
+    swapped = list(before)
+    swapped[1] = {**meals[other], "agent": meals[0]["agent"]}
+    swapped[3 * other + 1] = {**meals[0], "agent": meals[other]["agent"]}
+
+    with open_screen() as press:
+        press(b"\ts", b"which")
+        press(b"\t\t" * other + b"s", b"ped Agent 0")  # "Swap" is there already.
+        assert read_roster() == swapped
+        press(b"u", b"back")
+        assert read_roster() == before
+
+
 def check_moves(before, after):
     assert before != after and len(before) == len(after)
     for old, new in zip(before, after):
@@ -97,6 +117,7 @@ def check_sheet(sheet, roster, needs):
 
 needs = write_files()
 before = read_roster()
+swap_and_undo(before)
 use_screen()
 check_moves(before, read_roster())
 sheet = subprocess.check_output([os.environ["PROGRAM"], "--print", "roster.csv", "needs.csv"], text=True)
