@@ -57,6 +57,20 @@ pub spec fn has_room(agent: Agent, index: Int, start: Int) -> Bool {
     and every i in 0..agent.breaks.size { i == index or is_clear_of(start, end, agent.breaks[i]) }
 }
 
+// Whether the rules let a break have the start of another of the agent's, which then has its own.
+pub spec fn has_room_if_swapped(agent: Agent, index: Int, other: Int) -> Bool {
+  pause = agent.breaks.get(index) else return false
+  partner = agent.breaks.get(other) else return false
+  start = partner.time.start
+  end = start + pause.time.end - pause.time.start
+  partner_end = pause.time.start + partner.time.end - partner.time.start
+  is_in_bounds(start, end, agent.shift, pause.window)
+    and (end <= pause.time.start or partner_end <= start)
+    and every i in 0..agent.breaks.size {
+      i == index or i == other or is_clear_of(start, end, agent.breaks[i])
+    }
+}
+
 pub type Refusal = outside_shift | outside_window(Span) | overlaps(Break)
 
 pub fn Refusal.text(self) -> Text {
@@ -150,7 +164,9 @@ pub fn Agent.move_refusal(self, index: Size, start: Int) -> Refusal? {
 // Returns why a break wouldn't fit if it swapped starts with another of the agent's, or none if it
 // would.
 pub fn Agent.swap_refusal(self, index: Size, other: Size) -> Refusal? {
-  require index < @breaks.size, other < @breaks.size
+  require index < @breaks.size, other < @breaks.size, index != other
+
+  claim (result is none) == has_room_if_swapped(self, index, other)
 
   var swapped = copy @breaks
   swapped[index] = @breaks[index].starting_at(@breaks[other].time.start)

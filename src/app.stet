@@ -3,7 +3,7 @@ import ./agent { Agent, Break, has_room, name_key }
 import ./bottleneck
 import ./clock { Quarter, Span }
 import ./offers { Offer }
-import ./plan { BreakId, Move, Plan, has_made, is_moved }
+import ./plan { BreakId, Move, Plan, can_swap, has_made, is_moved, is_swapped }
 import ./proposal { Proposal, is_sound }
 import ./proposal_rules { Scope }
 
@@ -114,6 +114,10 @@ pub fn App.agent(self) -> read Agent { @plan.agents[@lane] }
 pub fn App.selected(self) -> Break? {
   index = try @agent().break_at(@quarter)
   @agent().breaks[index]
+}
+
+fn App.selected_id(self) -> BreakId? {
+  BreakId { lane: @lane, index: try @agent().break_at(@quarter) }
 }
 
 // The cursor stops at the edges of the chart.
@@ -245,8 +249,27 @@ fn App.move_selected(edit self, index: Size, start: Quarter) {
 
 // Marks the selected break, or swaps it with the one that's marked.
 pub fn App.mark_or_swap(edit self) {
-  index = @agent().break_at(@quarter) else return @notice.add(nothing_selected)
-  chosen = BreakId { lane: @lane, index }
+  claim @lane == old @lane and @quarter == old @quarter and identical(@pins, old @pins)
+
+  // A swap that fits is made whole, says what it did to the shortage, and adds one step to the
+  // history, which leads back. Otherwise there's nothing to save or to undo.
+  claim if old @mark is some(marked)
+      and (old self).selected_id() is some(chosen)
+      and marked != chosen
+      and can_swap(old @plan, marked, chosen) {
+    is_swapped(old @plan, @plan, marked, chosen)
+      and @notice
+        == @swap_notice(marked, chosen, @plan.total_shortage() - (old @plan).total_shortage())
+      and @request == :save
+      and @mark is none
+      and @undo_moves.last() is some(:all(back))
+      and @undo_moves == old @undo_moves + [:all(back)]
+      and has_made(@plan, old @plan, back)
+  } else {
+    identical(self, App { ..old self, mark: @mark, notice: @notice })
+  }
+
+  chosen = @selected_id() else return @notice.add(nothing_selected)
   match @mark {
     none => @mark = chosen
     some(marked) => if marked == chosen { @drop_mark() } else { @swap(marked, chosen) }
@@ -273,9 +296,11 @@ fn App.swap(edit self, first: BreakId, second: BreakId) {
   @plan.move_breaks(moves) catch _ { panic("both breaks fit") }
   for move in moves { @moved_breaks.push_unique((move.lane, move.index)) }
   @request = :save
+  @notice = @swap_notice(first, second, @plan.total_shortage() - before)
+}
 
-  change = effect(@plan.total_shortage() - before)
-  @notice = "Swapped {@break_name(first)} and {@break_name(second)}: {change}."
+fn App.swap_notice(self, first: BreakId, second: BreakId, change: Int) -> Text {
+  "Swapped {@break_name(first)} and {@break_name(second)}: {effect(change)}."
 }
 
 fn App.break_name(self, id: BreakId) -> Text {
