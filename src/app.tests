@@ -41,3 +41,14 @@ test "a move is missing unless the same agent has the same kind of break at the 
   expect app.moves_missing_from(plan_of(rows).agents).join(", ")
     == if is_there { "" } else { "Mona Adel's meal at 12:15" }
 }
+
+test "an older copy lacks a swap of an agent's two rests, unless they're as long as each other" {
+  (end, lost) = each(("13:30", "Mona's rest at 13:00, Mona's rest at 12:00"), ("13:15", ""))
+  first =
+    plan_of("Mona,shift,12:00,14:00,Arabic,,\nMona,rest,12:00,12:15,,,\nMona,rest,13:00,{end},,,")
+  var app = App.new(first)
+  app.mark_or_swap()
+  app.select_next_break()
+  app.mark_or_swap()
+  expect app.has_moved() and app.moves_missing_from(first.agents).join(", ") == lost
+}
