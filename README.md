@@ -37,15 +37,30 @@ covered, and `+` means some to spare.
 | `n` | Go to the next shortage, and to a break that causes it |
 | `<` `>` or `,` `.` | Move the break earlier or later |
 | `1` to `6` | Move it to a time that's offered |
+| `s` | Mark the break, or swap it with the one that's marked |
 | `x` | Pin or unpin the break. Proposals leave a pinned break alone, but you can still move it |
 | `a` | Propose new times for the whole day |
 | `A` | The same for a day that's under way: no break is moved from or to before the cursor |
-| `u` | Undo a move, or a whole proposal |
+| `u` | Undo a move, a swap or a whole proposal |
 | `p` | Write everyone's day to day-sheet.txt in the working folder, replacing the last one |
 | `r` | Load both files again |
 | `?`, `q` | Help, quit |
 
 Each move is saved in the roster at once. Only that break's `from` and `to` cells change.
+
+## Swaps
+Press `s` on one break, select another, and press `s` again. They may be of any kinds, and may be
+one agent's.
+
+    Swapped Mona's meal and Omar's meal: fills 30 min.
+
+Each starts when the other did, and keeps its own length, window and pin. It's one save, and one `u`
+puts both back. To drop the mark, press Esc, or `s` on the marked break. Any other command drops it
+too, but moving the cursor doesn't.
+
+A swap is your own decision, so it may open a shortage or move a pinned break. It's only refused if
+a break would be outside its shift or its window, or over another of its owner's. You're told which,
+and the mark stays for another try.
 
 ## Proposals
     Move 2 breaks: short by 0 agent-minutes, down from 15.
@@ -123,6 +138,16 @@ These hold of moves.
 - The offers have each other time that's allowed, once, and no more. They're in order of shortage,
   and then of nearness. Taking one changes the day's shortage by just the amount in the offer.
 
+These hold of swaps.
+- `s` on a second break swaps the two exactly when each would then be inside its shift, inside its
+  window, and clear of its owner's other breaks. Any other `s` changes neither the day nor undo's
+  history, and asks for no save.
+- Each takes the other's start and keeps its length. The rest of the day, the pins and the cursor
+  stay as they were.
+- The figure from which its message is worded is just the change in the day's shortage.
+- It adds one step to undo's history. Undoing that step from that day puts both back. Both the swap
+  and the undo ask for a save.
+
 These hold of proposals. The search isn't proved. Its answer is checked on every call, by code that
 is, and one that failed the check would be a panic, and never shown.
 - A proposed day is the present one with just the proposal's moves made. It's less short, and keeps
@@ -158,14 +183,16 @@ and an agent's languages just as the program does, so those lookups are only tes
   that tries every pair of moves.
 - A proposal's heading and rows, the figure for a day with no breaks, which break `x` pins, and that
   the roster file has all of a proposal or none of it, whatever fails.
+- Which keys keep or drop the mark, the words of a swap's messages, and that the roster file has all
+  of a swap or none of it, whatever fails.
 - Putting the plan on the screen and on paper, which includes turning shortages into minutes and
   showing the first six offers. Both are read back and compared with the plan on generated days.
 - Which lines a reason names, how else a shortage is shared between lines, and that an agent stays
   on a line until another wants them.
-- Speed. With 2,000 agents and a 24-hour day, a move takes about 0.2 s. That grows faster than the
-  team does, to about 6 s with 8,000. With five breaks each, a proposal takes under 0.1 s for 200
-  agents, and under 0.5 s for 2,000. The slowest days tried took 1.6 s and 47 s, with breaks of up
-  to three hours that could each go anywhere in a shift of nearly 24 hours.
+- Speed. With 2,000 agents and a 24-hour day, a move or a swap takes about 0.2 s. That grows faster
+  than the team does, to about 6 s with 8,000. With five breaks each, a proposal takes under 0.1 s
+  for 200 agents, and under 0.5 s for 2,000. The slowest days tried took 1.6 s and 47 s, with breaks
+  of up to three hours that could each go anywhere in a shift of nearly 24 hours.
 
 Each save checks at run time that nothing else has changed the roster, though it can't see a program
 that writes in the same instant. If a spreadsheet saves an older copy over your moves, `r` names
