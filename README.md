@@ -183,8 +183,8 @@ and an agent's languages just as the program does, so those lookups are only tes
   that tries every pair of moves.
 - A proposal's heading and rows, the figure for a day with no breaks, which break `x` pins, and that
   the roster file has all of a proposal or none of it, whatever fails.
-- Which keys keep or drop the mark, the words of a swap's messages, and that the roster file has all
-  of a swap or none of it, whatever fails.
+- Which break `s` marks, which keys drop the mark, the words of a swap's messages, and that the
+  roster file has all of a swap or none of it, whatever fails.
 - Putting the plan on the screen and on paper, which includes turning shortages into minutes and
   showing the first six offers. Both are read back and compared with the plan on generated days.
 - Which lines a reason names, how else a shortage is shared between lines, and that an agent stays
