@@ -117,7 +117,7 @@ The roster has a row for each agent's `shift`, and one for each `meal`, `prayer`
   line unanswered. Once you take it, the chart shows what's left short.
 
 ## What's proved
-These hold of the plan from which the screen and the sheet are drawn.
+These hold of the day that the program works out. Drawing and printing it are only tested.
 - An agent is on one line at most, speaks its language, and is on shift and not on a break.
   Everyone who's available and has a language is on a line.
 - A line's shortage is its need less the agents on it. No assignment of those available would leave
@@ -125,68 +125,75 @@ These hold of the plan from which the screen and the sheet are drawn.
   only if every line is covered all day.
 - A needed line only goes unanswered if each available agent who speaks its language is alone on
   another needed line.
-- A reason is given just when there's a shortage, and its two numbers differ by the whole shortage.
+- Every quarter hour that's short has a reason, such as "French needs 2, and only 1 available agent
+  speaks it", and no other does. Its two numbers differ by that quarter hour's whole shortage.
 - Reassigning the agents for a quarter hour always finishes.
 
 These hold of moves.
 - A move succeeds exactly when the break would be inside the shift, inside its window, and clear of
   the agent's other breaks. It changes that break's time and not its length. Every other break, and
   all windows, shifts, languages and needs, stay as they were. A refused move changes nothing.
-- A step earlier or later, an offer that's taken and the undo of either each make at most one such
-  move, and ask for it to be saved. A step goes to the nearest time that way that's allowed, if
-  there is one, and an undo goes to the latest time in its history.
-- The offers have each other time that's allowed, once, and no more. They're in order of shortage,
-  and then of nearness. Taking one changes the day's shortage by just the amount in the offer.
+- `<`, `>` or an offer moves one break at most, and so does undoing it. Each move asks for a save.
+  `<` and `>` go to the nearest time that way that's allowed. That they stay put if there's none,
+  and that `u` returns the break to where it was, are only tested.
+- The offers are picked from a list of just the other times that are allowed, with the least
+  shortage first, and then the nearest. Taking one changes the day's shortage by just the amount
+  that was worked out for it.
 
-These hold of swaps.
-- `s` on a second break swaps the two exactly when each would then be inside its shift, inside its
-  window, and clear of its owner's other breaks. Any other `s` changes neither the day nor undo's
-  history, and asks for no save.
+These hold of swaps. That the two breaks are the ones that you selected is only tested.
+- Two breaks are swapped exactly when each would then be inside its shift, inside its window, and
+  clear of its owner's other breaks. Marking a break, or a swap that's refused, changes neither the
+  day nor undo's history, and asks for no save.
 - Each takes the other's start and keeps its length. The rest of the day, the pins and the cursor
   stay as they were.
-- The figure from which its message is worded is just the change in the day's shortage.
-- It adds one step to undo's history. Undoing that step from that day puts both back. Both the swap
-  and the undo ask for a save.
+- Its message is made from the true change in the day's shortage.
+- One undo straight afterwards puts both back. The swap and the undo each ask for a save.
 
-These hold of proposals. The search isn't proved. Its answer is checked on every call, by code that
-is, and one that failed the check would be a panic, and never shown.
+These hold of proposals. The search for one isn't proved, so its answer is checked on every call, by
+code that is. An answer that broke a rule would end in a panic (an internal error), and never be
+shown.
 - A proposed day is the present one with just the proposal's moves made. It's less short, and keeps
   every break's length, the rules on shifts, windows and overlaps, and the four rules above.
-- It moves no break that was pinned when you asked, and with `A`, none from or to before the cursor.
+- It moves no break that it was told is pinned, and with `A`, none from or to before the time that
+  it was given. That those are the pins and the cursor's time as you left them is only tested.
 - Asking for a proposal, or dropping it, changes neither the day nor undo's history, and asks for no
   save.
-- Taking it makes the day just the proposed one, and adds one step to undo's history. Undoing that
-  step from that day puts every break back. Both ask for a save.
+- Taking it makes the day just the proposed one, and one undo straight afterwards puts every break
+  back. Each asks for a save.
 
 These hold of the times in the roster, once each cell has been read as a time on the clock.
 - A shift or a break is read as starting at `from`, and lasting until the clock reaches `to`. Those
   times are refused just if they aren't within the needs' hours, or are the same on the clock and
   aren't 00:00 to 24:00.
 - A window holds no time that wasn't asked for. It closes when it was asked to, and opens when it
-  was asked to or with the day. One from 00:00 to 24:00 is all of the needs' hours.
-- A window whose two times are the same is backward. So is one whose times are out of order by less
-  than 12 hours, if the needs don't pass midnight and it doesn't run from 24:00 or to 00:00. No
-  other window of up to 12 hours is, and nor is the whole day.
-- Wherever a break is moved, its two times are read back as that place, with the same window.
+  was asked to or with the day. One from 00:00 to 24:00 is all of the needs' hours. That a break is
+  given the window in its row is only tested.
+- A window counts as backward if its two times are the same. On needs that don't pass midnight, it
+  also does if it closes less than 12 hours before it opens, as 13:00 to 12:00 does, unless it's
+  from 24:00 or to 00:00. No other window of up to 12 hours does, and nor does the whole day.
+- Wherever a break is moved, its new times on the clock mean that same part of the day, with the
+  same window, even past midnight. Writing them in the file is only tested.
 
-The proofs are about calls that return, so they don't rule out a panic. They look up a line's need
-and an agent's languages just as the program does, so those lookups are only tested.
+The proofs don't rule out a panic. They look up a line's need and an agent's languages just as the
+program does, so those lookups are only tested.
 
 ## What's only tested
 - Reading the files' text, which includes refusing a backward window and an agent with no language,
   matching names, giving each agent the times from their own rows, and finding the first mistake. So
   is which long windows are backward on a night's needs.
-- Saving and loading again, noticing lost moves, what each key calls, and that undo's history has
-  the times that the breaks had before a move by hand, and still has the right ones after `r`.
+- Saving and loading again, noticing lost moves, and which command each key runs.
+- That pins and undo's history are kept right from one command to the next, such as through a move
+  by hand or `r`.
+- The wording of every message and offer, which includes whether it says "fills" or "opens".
 - That a proposal is found whenever retiming one or two breaks would help, that no such retiming
   improves it, and that nobody is moved for nothing. Small generated days are compared with a model
   that tries every pair of moves.
 - A proposal's heading and rows, the figure for a day with no breaks, which break `x` pins, and that
   the roster file has all of a proposal or none of it, whatever fails.
-- Which break `s` marks, which keys drop the mark, the words of a swap's messages, and that the
-  roster file has all of a swap or none of it, whatever fails.
-- Putting the plan on the screen and on paper, which includes turning shortages into minutes and
-  showing the first six offers. Both are read back and compared with the plan on generated days.
+- Which keys drop a swap's mark, and that the roster file has all of a swap or none of it, whatever
+  fails.
+- Putting the day on the screen and on paper, which includes turning shortages into minutes and
+  showing the first six offers. Both are read back and checked on generated days.
 - Which lines a reason names, how else a shortage is shared between lines, and that an agent stays
   on a line until another wants them.
 - Speed. With 2,000 agents and a 24-hour day, a move or a swap takes about 0.2 s. That grows faster
