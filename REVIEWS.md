@@ -59,3 +59,76 @@ All of it was through the built program, on a terminal or with `--print`.
   scrolling a second proposal, and screens from 0 by 0 to 600 by 300.
 - 200, 2,000 and 8,000 agents with five breaks each. With 2,000, every key took under a second. The
   slowest were `r` and `q` after a proposal of 22,413 moves for 8,000, at 12 to 16 s.
+
+## 2027-01-08, a second review, of be7d3ed
+Four more bugs were found. None of them loses data or gives a wrong shortage. The code hasn't
+changed since the review above, so its two bugs are still open. "The usual day" is that review's
+roster and needs.
+
+### Bugs
+1. **A proposal has two agents trade rests for nothing.**
+   - Input: Mona, Omar, Sara and Hala work 08:00-16:00 and speak only Arabic. Their breaks are
+     below, in the order of their rows, with no windows. The needs are for those hours, on Arabic
+     alone. They're 2 at 09:15, and 4 at 09:00, 09:30, 09:45, 10:00, 11:00 and each of 12:00 to
+     13:15. Every other quarter hour needs 3. Press `a`.
+
+         Mona: meal 12:30-13:00, rest 10:15-10:30, rest 14:30-14:45
+         Omar: meal 12:00-12:30, rest 10:15-10:30, rest 14:45-15:00
+         Sara: meal 13:15-13:45, rest 09:15-09:30
+
+   - Right: Mona's and Sara's rests aren't traded, since by README.md "nobody is moved for nothing".
+     The trade changes no quarter hour's cover. With just the proposal's other four moves, every
+     rule is kept and `--print` says "Every line is covered." Rule 16 of NOTES.md promises less than
+     README.md does, since it only speaks of putting back one break.
+   - Seen: "Move 6 breaks", among them "Mona: rest 10:15 to 09:15" and "Sara: rest 09:15 to 10:15".
+     This happened on 1 of 3,200 random days.
+2. **Two agents exchange lines for nothing.**
+   - Input: Mona speaks Arabic and French. Omar and then Sara speak Arabic and English. All work
+     09:45-10:15, with no breaks. The needs are `09:45,1,1,0` and `10:00,1,2,1`. Run `--print`.
+   - Right: at 10:00, Mona goes to French, Omar stays on English and Sara stays on Arabic. By
+     NOTES.md, an agent stays on their line until a short line wants them. That puts one on each
+     line, just as the program's answer does.
+   - Seen: at 10:00, Omar goes from English to Arabic while Sara goes from Arabic to English. Such
+     an exchange was on 69 of 3,000 random days with 3 to 30 agents, and 44 of 200 with 50 or 80.
+3. **She's told that the roster wasn't saved, though the file is just the day on her screen.**
+   - Input: on the usual day, press Tab and `>`. Save the first copy over the roster. Press `u` and
+     `q`. Or else, once the program is open, change Mona's meal to 12:15-12:45 in the file, and
+     press Tab, `>` and `q`.
+   - Right: it prints nothing and exits with 0. By rule 10, she's told just when the file lacks a
+     move, and it lacks none.
+   - Seen: the screen says "Not saved", and speaks of "your unsaved moves". `q` prints a roster
+     that's the same as the file, says "it wasn't saved", and exits with 1.
+4. **Of two equally good and equally near times, a proposal takes the later.**
+   - Input: Mona and then Omar work 08:00-16:00 and speak Arabic. Her meal is 11:30-12:00, and his
+     is 11:45-12:15. Arabic needs 2 at 12:00 and 12:15, and otherwise 1. Press `a`.
+   - Right: by NOTES.md it prefers the nearest "and then the earlier", so his meal goes to 11:00.
+     That's 45 minutes away, as 12:30 is, keeps every rule, and covers every line.
+   - Seen: the one move is "Omar: meal 11:45 to 12:30". This happened on 32 of 3,200 random days.
+
+### For the owner to decide
+No rule forbids these. Each was seen, and could hurt.
+- **Should `p` warn that the roster has changed?** On the usual day, press Tab and `1`. Take French
+  from Mona in the file, and press `p` and `q`. The sheet is "ready for the printer" and says "Every
+  line is covered", and nothing warns her. By the file, French is short for 30 minutes.
+- **Should a move that she undid still count as hers?** Press Tab, `>` and `u`. A colleague then
+  moves that meal to 14:00. `q` exits with 1, since the file "lacks 1 of your moves: Mona's meal at
+  12:00", and prints a roster that would undo the colleague's move if she restored it.
+- **Should `r` keep the cursor at its time?** An agent works 01:00-07:00, with a meal at 03:00 that
+  leaves a shortage, on needs of 00:00-08:00. With the cursor at 05:00, `A` proposes nothing. Make
+  the needs start at 20:00 the evening before, and press `r`. The cursor jumps to 20:00, so `A` now
+  proposes moving the meal that's already been taken.
+
+### What else was tried, with no bug found
+All of it was through the built program, on a terminal or with `--print`.
+- Those 3,200 tightly staffed days, each with `a` and Enter, against a separate model. There was no
+  panic, no one move would have improved the day that was left, and no one break could be put back
+  for free.
+- CSV with unnamed columns, a heading of two lines or full of semicolons, every cell quoted, mixed
+  line endings, blank lines first, and no last newline. A move and `u` left each byte as it was. A
+  lone CR, a stray quote, a `sep=` line and the same roster twice in one file are refused.
+- Files in other folders, the needs replaced by a rename, both folders replaced while open, and odd
+  or 254-byte file names. A save keeps the file's mode, though a hard link keeps the old text. `p`
+  says so if day-sheet.txt is a folder.
+- Commands and Ctrl-C while the help is open, the help on 50 by 14, Arabic and function keys, and
+  resizing with a message shown. Long, vowelled and Chinese names on a 24-hour day from 20:15, with
+  a pinned prayer at midnight undone after the needs' hours changed.
