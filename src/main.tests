@@ -682,10 +682,7 @@ fn question(name: Str) -> Text {
 }
 
 fn mark_monas_meal() -> HostProcess {
-  write_file("roster.csv", unswapped)
-  write_file("needs.csv", trio_needs)
-  app = start_command("roster.csv needs.csv", has_terminal: true)
-  press(app, "", "Short by 30")
+  app = open_trio(unswapped)
   press(app, "\ts", question("Mona"))
   app
 }
@@ -809,5 +806,118 @@ test "whatever fails, the roster has all of a swap or none of it" with scenarios
         expect saved == unswapped or saved == swapped
       }
     })
+  })
+}
+
+const first_copy = trio_roster()
+const meal_moved = trio_roster(monas_meal: "12:15,12:45")
+const loaded = "Loaded the roster and the needs again."
+
+fn open_trio(roster: Str = first_copy) -> HostProcess {
+  write_file("roster.csv", roster)
+  write_file("needs.csv", trio_needs)
+  app = start_command("roster.csv needs.csv", has_terminal: true)
+  press(app, "", "Short by 30")
+  app
+}
+
+fn with_rows_reversed(roster: Str) -> Text { roster_of(roster.lines()[1..].reversed()) }
+
+// Saves another version over the roster and presses r, which has to say just that.
+fn load_roster(app: HostProcess, roster: Str, message: Str = loaded) {
+  write_file("roster.csv", roster)
+  press(app, "r", loaded)
+  rows = screen(app).trim_end().lines().map(row => Text(row.trim()))
+  expect rows[..rows.size - 1].join(" ").ends_with(message)
+}
+
+// Tabs through that many breaks, and returns what the screen says of those that are pinned.
+fn pinned_breaks(app: HostProcess, count: Size) -> List<Text> {
+  var pinned = List<Text>()
+  for _ in 0..count {
+    app.type_text("\t")
+    wait(1s)
+    for row in screen(app).lines() {
+      if row.trim().strip_suffix(", pinned") is some(pause) { pinned.push(pause) }
+    }
+  }
+
+  pinned
+}
+
+fn expect_quiet_exit(app: HostProcess) {
+  before = read_file("roster.csv")
+  app.type_text("q")
+  expect app.wait_for_exit(1s) == 0 and read_file("roster.csv") == before
+  expect screen(app).is_blank()
+}
+
+fn expect_warning_at_exit(app: HostProcess, warning: Str) {
+  before = read_file("roster.csv")
+  app.type_text("q")
+  expect app.wait_for_exit(1s) == 1 and read_file("roster.csv") == before
+  expect app.terminal_output().contains("Mona,shift") and app.terminal_output().contains(warning)
+}
+
+fn move_pin_and_sort() -> HostProcess {
+  app = open_trio()
+  press(app, "\t>x", "Pinned")
+  load_roster(app, with_rows_reversed(meal_moved))
+  app
+}
+
+test "sorted rows give the lanes their order, and keep her pin and her undo" with scenarios {
+  in_office(() => {
+    app = move_pin_and_sort()
+    expect screen(app).lines()[2..5].map(row => row[2..6]) == ["Sara", "Omar", "Mona"]
+    expect pinned_breaks(app, 2) == ["Mona: meal 12:15-12:45"]
+    press(app, "a", "No arrangement was found that helps.")
+    press(app, "u", "Moved Mona's meal to 12:00")
+    expect read_file("roster.csv") == with_rows_reversed(first_copy)
+  })
+}
+
+test "a move from before the rows were sorted is still looked for" with scenarios {
+  in_office(() => {
+    app = move_pin_and_sort()
+    write_file("roster.csv", first_copy)
+    expect_warning_at_exit(app, "lacks 1 of your moves: Mona's meal at 12:15")
+  })
+}
+
+test "when like breaks exchange rows, the pin and the undo stay with their break" with scenarios {
+  early = "Mona,coaching,10:00,10:30,,,\n"
+  moved = "Mona,coaching,10:15,10:45,,,\n"
+  late = "Mona,coaching,14:00,14:30,,,\n"
+  in_office(() => {
+    app = open_trio(first_copy + early + late)
+    press(app, "\t>x", "Pinned")
+    load_roster(app, first_copy + late + moved)
+    expect pinned_breaks(app, 4) == ["Mona: coaching 10:15-10:45"]
+    press(app, "u", "Moved Mona's coaching to 10:00")
+    expect read_file("roster.csv") == first_copy + late + early
+  })
+}
+
+test "a change between a sort and r isn't saved, but costs her nothing that was" with scenarios {
+  (keys, unsaved) = each(("\t>", "Omar's meal at 13:15"), ("u", "Mona's meal at 12:00"))
+  undoes = each(false, true)
+  in_office(() => {
+    app = open_trio()
+    press(app, "\t>", "Moved")
+    sorted = with_rows_reversed(meal_moved)
+    write_file("roster.csv", sorted)
+    press(app, keys, "Not saved")
+    expect read_file("roster.csv") == sorted
+
+    load_roster(app, sorted, "{loaded} The roster lacks 1 of your moves: {unsaved}.")
+    if undoes {
+      press(app, "u", "Moved Mona's meal to 12:00")
+      expect read_file("roster.csv") == with_rows_reversed(first_copy)
+      press(app, "u", "There's nothing to undo.")
+    } else {
+      write_file("roster.csv", first_copy)
+      expect_warning_at_exit(app, "lacks 1 of your moves: Mona's meal at 12:15")
+    }
   })
 }
