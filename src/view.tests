@@ -1,4 +1,5 @@
 // A Session runs the view with no terminal.
+import random
 import ./model
 import ./office { pair_needs, pair_roster, small_plan }
 import ./plan { BreakId, Plan }
@@ -304,6 +305,47 @@ test "whatever hours the needs are given, the same roster's moves can be undone"
   )
   _ = type_keys(edit app, "u".repeat(choices.size))
   expect app.plan == office.plan_from(text, wider)
+}
+
+// Any two texts with as many rows are put in the same new order by the same seed.
+fn with_rows_shuffled(text: Str, seed: u64) -> Text {
+  var rows = text.lines(), rng = random.new(seed)
+  rng.shuffle(edit rows[1..])
+  rows.join("\n")
+}
+
+// Names each pinned break, as in "Mona's meal at 12:00".
+fn pinned_breaks(app: App) -> Set<Text> {
+  Set.of(app.pins.map(((lane, index)) => {
+    pause = app.plan.agents[lane].breaks[index]
+    "{app.plan.agents[lane].name}'s {pause.kind.name} at {clock.label(pause.time.start)}"
+  }))
+}
+
+test "with the rows in any order, her pins, undos and lost moves are as if she hadn't pressed r" (
+  drawn: office.SmallDay,
+  choices: [u8; 8],
+  order: u64,
+) {
+  keys: [Str] = ["\tx", "\t<x", "\t>", "\t1", "a\r", "\ts\ts", "u"]
+  first = drawn.loaded()
+  roster = roster_file.parse(drawn.roster_csv(), first.hours())
+  var unsorted = App.new(first)
+  for choice in choices { _ = type_keys(edit unsorted, keys[choice % keys.size]) }
+
+  sorted_text = with_rows_shuffled(roster.text_with(unsorted.plan.agents), order)
+  sorted_roster = roster_file.parse(sorted_text, first.hours())
+  var sorted = copy unsorted
+  sorted.replace_plan(Plan.new(first.needs, sorted_roster.agents))
+  for _ in 0..=choices.size {
+    expect pinned_breaks(sorted) == pinned_breaks(unsorted)
+    expect sorted.moves_missing_from(first.agents) == unsorted.moves_missing_from(first.agents)
+    expect sorted_roster.text_with(sorted.plan.agents)
+      == with_rows_shuffled(roster.text_with(unsorted.plan.agents), order)
+
+    sorted.undo()
+    unsorted.undo()
+  }
 }
 
 fn idle_needs(from: Int, to: Int) -> Text {
