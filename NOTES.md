@@ -40,6 +40,7 @@
     takes the other's start, and keeps its own length, window and pin.
 20. A swap is refused just if the day that it would leave breaks rule 4. Shortages, pins and rules
     13 to 15 don't stop it.
+21. Sorting the roster's rows never costs her a pin, an undo or a warning.
 
 ## Other rules
 - The shortage that's shown is the least total possible. When two lines both want the last bilingual
@@ -79,8 +80,11 @@
   more, or if there were moves and the file no longer loads. The file is left as it is.
 - If something else has changed the roster, `r` takes that version, and says which of the moves it
   lacks, naming up to six. It doesn't make them again, since the file's times may be a colleague's
-  decision. The undo history goes too, unless the shifts and breaks are still those on the screen.
-  Moves from before that aren't looked for again.
+  decision. The undo history goes too, and earlier moves aren't looked for again, unless the shifts
+  and breaks are still those on the screen, in any order. If they're those of her last save, the
+  history goes back to what it was then.
+- The lanes are in the order of the shifts' rows. At `r`, the cursor keeps its place in the chart, so
+  after a sort it may be on another agent.
 - A proposal's rules are measured from the day as it is when she asks. So asking again after taking
   one may move a break by another 90 minutes.
 - Among times that leave the same shortage, a proposal prefers to leave a break alone, and then the

@@ -1,7 +1,9 @@
 // The state of the interface, and what the team leader can do to it. There are no ports here.
 import ./agent { Agent, Break, has_room, name_key }
 import ./bottleneck
-import ./clock { Quarter, Span }
+import ./break_finder { BreakFinder }
+import ./clock { Quarter }
+import ./history { History, Undo }
 import ./offers { Offer }
 import ./plan { BreakId, Move, Plan, can_swap, has_made, is_moved, is_swapped }
 import ./proposal { Proposal, is_sound }
@@ -31,11 +33,10 @@ pub type App {
   undo_moves: List<Undo> = [],
   // The lane and the index of each break that's been moved, even if that was undone.
   moved_breaks: List<(Size, Size)> = [],
+  // Those two as of the last save, to go back to if `r` drops the moves that came after it.
+  saved: History = History {},
 }
   claim if @proposal is some(offered) { is_sound(offered, @plan) }
-
-// What one `u` does: take back a move by hand, or all of a swap's or a proposal's.
-type Undo = one(Move) | all(List<Move>)
 
 pub type Request = save | reload | print
 
@@ -50,22 +51,19 @@ pub fn App.new(take plan: Plan) -> App {
   App { lane: 0, quarter: plan.agents[0].shift.start, plan }
 }
 
-// Pins are kept, and moves can still be undone, if only the needs have changed.
+// Pins are kept, and moves can still be undone, if the shifts and breaks are the same.
 pub fn App.replace_plan(edit self, take plan: Plan) {
   require not plan.agents.is_empty()
 
-  if plan.agents.map(timetable) != @plan.agents.map(timetable) {
-    @undo_moves.clear()
-    @moved_breaks.clear()
-    @pins.clear()
-  }
+  kept = @history().carried_to(plan.agents) else @saved.carried_to(plan.agents)
+  if kept is none { @pins.clear() }
 
-  // The needs may now begin on the other side of midnight, from which quarter hours are counted.
-  for edit step in @undo_moves {
-    step = match step {
-      :one(move) => :one(carried_over(move, @plan, plan))
-      :all(moves) => :all(moves.map(move => carried_over(move, @plan, plan)))
-    }
+  history = kept else History {}
+  (@undo_moves, @moved_breaks) = (history.undo_moves, history.moved_breaks)
+
+  finder = BreakFinder.new(plan.agents)
+  for (lane, index) in replace(edit @pins, Set()) {
+    if finder.find(@plan.agents[lane], index) is some(id) { @pins.add((id.lane, id.index)) }
   }
 
   @mark = none
@@ -74,21 +72,12 @@ pub fn App.replace_plan(edit self, take plan: Plan) {
   @move_cursor(0, 0)
 }
 
-fn carried_over(move: Move, from: Plan, to: Plan) -> Move {
-  offset = to.agents[move.lane].shift.start - from.agents[move.lane].shift.start
-  Move { ..move, start: move.start + offset }
+fn App.history(self) -> History {
+  History { agents: @plan.agents, undo_moves: @undo_moves, moved_breaks: @moved_breaks }
 }
 
-// An agent's times on the clock, with the part of the shift that each break may be in. Unlike the
-// Agent, this doesn't depend on the needs' hours, or on the name's case and spaces.
-fn timetable(owner: Agent) -> List<Text> {
-  shift = owner.shift
-  ["{name_key(owner.name)} {shift.text()}"] + owner.breaks.map(pause => {
-    window = pause.window else shift
-    allowed = Span { start: max(window.start, shift.start), end: min(window.end, shift.end) }
-    "{pause.kind.name} {pause.time.text()} within {allowed.text()}"
-  })
-}
+// Call this when the roster file has every move so far.
+pub fn App.record_save(edit self) { @saved = @history() }
 
 pub fn App.has_moved(self) -> Bool { not @moved_breaks.is_empty() }
 

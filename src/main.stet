@@ -33,7 +33,8 @@ type State { app: App, desk: Desk }
 
 fn State.save(edit self) {
   @app.save_problem.clear()
-  @desk.save(@app.plan.agents) catch e { @app.save_problem = "{e.message} {e.advice}" }
+  @desk.save(@app.plan.agents) catch e { return @app.save_problem.add("{e.message} {e.advice}") }
+  @app.record_save()
 }
 
 fn State.reload(edit self) {
