@@ -514,7 +514,7 @@ test "a move isn't called lost because the name's case or spaces have changed" w
   })
 }
 
-test "pins aren't saved, and r keeps them just when it keeps undo's history" with scenarios {
+test "pins aren't saved, and r keeps them even when undo's history goes" with scenarios {
   (edit_to_roster, is_kept) = each(("", true), ("\n", true), ("Sara,rest,13:00,13:15,,,,\n", false))
   in_office(() => {
     app = open_lanes()
@@ -524,7 +524,7 @@ test "pins aren't saved, and r keeps them just when it keeps undo's history" wit
     press(app, ">", "Moved")
     write_file("roster.csv", roster_with_meal("12:30,13:00") + edit_to_roster)
     press(app, "r", "Loaded")
-    expect screen(app).contains("pinned") == is_kept
+    expect screen(app).contains("Mona: meal 12:30-13:00, pinned")
     press(app, "u", if is_kept { "Moved Mona's meal" } else { "There's nothing to undo." })
   })
 }
@@ -826,7 +826,8 @@ fn with_rows_reversed(roster: Str) -> Text { roster_of(roster.lines()[1..].rever
 // Saves another version over the roster and presses r, which has to say just that.
 fn load_roster(app: HostProcess, roster: Str, message: Str = loaded) {
   write_file("roster.csv", roster)
-  press(app, "r", loaded)
+  app.type_text("r")
+  wait(1s)
   rows = screen(app).trim_end().lines().map(row => Text(row.trim()))
   expect rows[..rows.size - 1].join(" ").ends_with(message)
 }
@@ -919,5 +920,45 @@ test "a change between a sort and r isn't saved, but costs her nothing that was"
       write_file("roster.csv", first_copy)
       expect_warning_at_exit(app, "lacks 1 of your moves: Mona's meal at 12:15")
     }
+  })
+}
+
+fn with_ali(roster: Str) -> Text {
+  roster.replace("Mona,shift", "Ali,shift,08:00,16:00,Arabic,,\nMona,shift")
+}
+
+test "adding an agent unpins nothing" with scenarios {
+  in_office(() => {
+    app = open_trio()
+    press(app, "\tx", "Pinned")
+    load_roster(app, with_ali(first_copy))
+    expect pinned_breaks(app, 2) == ["Mona: meal 12:00-12:30"]
+    press(app, "a", "No arrangement was found that helps.")
+  })
+}
+
+test "r names a pin whose break has gone, and keeps the others" with scenarios {
+  theirs = each(trio_roster(monas_meal: "14:00,14:30"), roster_of(first_copy.lines()[3..]))
+  in_office(() => {
+    app = open_trio()
+    press(app, "\tx\tx", "Pinned Omar's meal")
+    load_roster(app, theirs, "{loaded} Dropped 1 pin: Mona's meal at 12:00.")
+    expect pinned_breaks(app, theirs.count("meal")) == ["Omar: meal 13:00-13:30"]
+
+    load_roster(app, first_copy)
+    expect pinned_breaks(app, 2) == ["Omar: meal 13:00-13:30"]
+  })
+}
+
+test "r names up to six dropped pins, after any lost moves" with scenarios {
+  (count, ending) = each((6, "."), (7, ", …."))
+  rests =
+    List.filled_by(count, at => "Mona,rest,{clock.label(33 + at)},{clock.label(34 + at)},,,\n")
+  named = List.filled_by(6, at => "Mona's rest at {clock.label(33 + at)}").join(", ")
+  lost = "The roster lacks 1 of your moves: Mona's meal at 12:15."
+  in_office(() => {
+    app = open_trio(first_copy + rests.join(""))
+    press(app, "\tx".repeat(count) + "\t>", "Moved")
+    load_roster(app, first_copy, "{loaded} {lost} Dropped {count} pins: {named}{ending}")
   })
 }
