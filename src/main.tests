@@ -962,3 +962,72 @@ test "r names up to six dropped pins, after any lost moves" with scenarios {
     load_roster(app, first_copy, "{loaded} {lost} Dropped {count} pins: {named}{ending}")
   })
 }
+
+// What a colleague may do to a row of the roster.
+type RowEdit = keep | remove | rename | change_kind | start_later | end_earlier | drop_window
+
+// A new name or the removal of a shift goes for the agent's breaks too, which are below it.
+fn with_row_edits(roster: Str, edits: [RowEdit]) -> Text {
+  var rows: List<Text> = [], name: Text? = none
+  for at, row in roster.lines()[1..] {
+    var cells = row.split(',').map(cell => Text(cell))
+    if cells[1] == "shift" {
+      name = match edits[at] {
+        :remove if at > 0 => none
+        :rename => "Other {cells[0]}"
+        else => cells[0].upper_ascii()
+      }
+    } else {
+      from = clock.parse(cells[2]) else panic("not a time")
+      is_long = clock.label(from + 1) != cells[3]
+      match edits[at] {
+        :remove => continue
+        :change_kind => cells[1] = if cells[1] == "rest" { "meal" } else { "rest" }
+        :start_later if is_long => cells[2] = clock.label(from + 1)
+        :end_earlier => cells[3] = clock.label(from + 1)
+        :drop_window => (cells[5], cells[6]) = ("", "")
+        else => {}
+      }
+    }
+
+    cells[0] = name else continue
+    rows.push(cells.join(","))
+  }
+
+  roster_of(rows.reversed().map(row => row[..]))
+}
+
+test "whatever is edited, a pin stays on the same agent, kind and start, or r names it" (
+  drawn: office.SmallDay,
+  tabs: [office.Length; 5],
+  edits: [RowEdit; 16],
+  starts_earlier: Bool,
+) with scenarios {
+  day = drawn.loaded()
+  theirs = with_row_edits(drawn.roster_csv(), edits)
+  hour = day.hours().start / 4
+  in_office(() => {
+    write_needs(hour, hour + 4)
+    write_file("roster.csv", drawn.roster_csv())
+    app = start_command("roster.csv needs.csv", has_terminal: true)
+    press(app, tabs.map(count => "\t".repeat(count) + "x").join(""), "Break lanes")
+    pinned = pinned_breaks(app, day.agents.sum(owner => owner.breaks.size))
+
+    if starts_earlier { write_needs(hour + 12, hour + 28) }
+    load_roster(app, theirs, "")
+    said = screen_words(app)
+    still_pinned = pinned_breaks(app, theirs.lines().size - 1 - theirs.count(",shift,"))
+    var dropped = 0
+    for shown in pinned {
+      [_, lane, kind, times, ..] = shown.words().list() else panic("not a break")
+      (number, start) = (lane.trim_suffix(":"), times[..5])
+      is_there = theirs.contains("AGENT {number},{kind},{start}")
+      expect still_pinned.any(now => now.starts_with("AGENT {number}: {kind} {start}")) == is_there
+      expect said.contains("Agent {number}'s {kind} at {start}") == not is_there
+      if not is_there { dropped += 1 }
+    }
+
+    expect said.contains(loaded) and still_pinned.size == pinned.size - dropped
+    expect said.contains("Dropped {dropped} pin") == (dropped > 0)
+  })
+}
