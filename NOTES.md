@@ -41,6 +41,8 @@
 20. A swap is refused just if the day that it would leave breaks rule 4. Shortages, pins and rules
     13 to 15 don't stop it.
 21. Sorting the roster's rows never costs her a pin, an undo or a warning.
+22. `r` keeps a pin whenever the day that it loads has a break of the same agent, kind and start. It
+    never drops one without saying so.
 
 ## Other rules
 - The shortage that's shown is the least total possible. When two lines both want the last bilingual
@@ -69,7 +71,7 @@
 - If a window is at both ends of a long shift, as 23:00 to 00:30 is of 00:00 to 24:00, its break
   stays at the end where the roster has it.
 - Names are compared in the same way at `r` and at the end as within the roster, so a change of case
-  or spaces loses no move and no undo history. A mistake in a row has that row's spelling.
+  or spaces loses no move, no pin and no undo history. A mistake in a row has that row's spelling.
 - A file with a mistake is refused whole, with the row of the first one. At the start, that exits
   with 1, and at `r` it leaves the day as it was. Where a file stops being CSV, the line is given
   and nothing below it is read, so a break above it isn't checked against a shift below it.
@@ -83,6 +85,8 @@
   decision. The undo history goes too, and earlier moves aren't looked for again, unless the shifts
   and breaks are still those on the screen, in any order. If they're those of her last save, the
   history goes back to what it was then.
+- A pin is kept at `r` even if its break's length or window has changed. Dropped pins are named after
+  any lost moves, and don't come back if their breaks do.
 - The lanes are in the order of the shifts' rows. At `r`, the cursor keeps its place in the chart, so
   after a sort it may be on another agent.
 - A proposal's rules are measured from the day as it is when she asks. So asking again after taking

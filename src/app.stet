@@ -1,5 +1,5 @@
 // The state of the interface, and what the team leader can do to it. There are no ports here.
-import ./agent { Agent, Break, has_room, name_key }
+import ./agent { Agent, Break, has_room }
 import ./bottleneck
 import ./break_finder { BreakFinder }
 import ./clock { Quarter }
@@ -51,25 +51,27 @@ pub fn App.new(take plan: Plan) -> App {
   App { lane: 0, quarter: plan.agents[0].shift.start, plan }
 }
 
-// Pins are kept, and moves can still be undone, if the shifts and breaks are the same.
-pub fn App.replace_plan(edit self, take plan: Plan) {
+// Keeps what it can of her moves and her pins, and names each break whose pin is dropped.
+pub fn App.replace_plan(edit self, take plan: Plan) -> List<Text> {
   require not plan.agents.is_empty()
 
-  kept = @history().carried_to(plan.agents) else @saved.carried_to(plan.agents)
-  if kept is none { @pins.clear() }
-
-  history = kept else History {}
-  (@undo_moves, @moved_breaks) = (history.undo_moves, history.moved_breaks)
+  kept = @history().carried_to(plan.agents) else @saved.carried_to(plan.agents) else History {}
+  (@undo_moves, @moved_breaks) = (kept.undo_moves, kept.moved_breaks)
 
   finder = BreakFinder.new(plan.agents)
+  var unpinned = List<Text>()
   for (lane, index) in replace(edit @pins, Set()) {
-    if finder.find(@plan.agents[lane], index) is some(id) { @pins.add((id.lane, id.index)) }
+    match finder.find(@plan.agents[lane], index) {
+      some(id) => @pins.add((id.lane, id.index))
+      none => unpinned.push(name_and_start(@plan.agents[lane], index))
+    }
   }
 
   @mark = none
   @proposal = none
   @plan = plan
   @move_cursor(0, 0)
+  unpinned
 }
 
 fn App.history(self) -> History {
@@ -83,18 +85,19 @@ pub fn App.has_moved(self) -> Bool { not @moved_breaks.is_empty() }
 
 // Names each break that's been moved here, and that another roster doesn't have at the same time.
 pub fn App.moves_missing_from(self, others: [Agent]) -> List<Text> {
+  finder = BreakFinder.new(others)
   @moved_breaks.filter_map(((lane, index)) => {
     owner = @plan.agents[lane]
-    pause = owner.breaks[index]
-    key = name_key(owner.name)
-    is_there = others.any(other => {
-      other.breaks.any(each => each.kind == pause.kind and each.time.text() == pause.time.text())
-        and name_key(other.name) == key
-    })
-
+    is_there = finder.find(owner, index) is some(id)
+      and others[id.lane].breaks[id.index].time.length() == owner.breaks[index].time.length()
     if is_there { return none }
-    "{owner.name}'s {pause.kind.name} at {clock.label(pause.time.start)}"
+    name_and_start(owner, index)
   })
+}
+
+fn name_and_start(owner: Agent, index: Size) -> Text {
+  pause = owner.breaks[index]
+  "{owner.name}'s {pause.kind.name} at {clock.label(pause.time.start)}"
 }
 
 pub fn App.agent(self) -> read Agent { @plan.agents[@lane] }

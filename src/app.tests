@@ -22,7 +22,7 @@ test "however the spaces in a name change, its move is still there, and can be u
   theirs = with_meal(person.spelled(after), "12:15,12:45")
   expect app.moves_missing_from(theirs.agents).is_empty()
 
-  app.replace_plan(theirs)
+  _ = app.replace_plan(theirs)
   app.undo()
   expect app.plan == with_meal(person.spelled(after), "12:00,12:30")
 }

@@ -26,8 +26,8 @@ Options is cli.Cli { roster as "ROSTER", needs as "NEEDS" }
 const time_to_stop = 5s
 const retry_interval = 5s
 
-// A longer list of lost moves would push the chart off the screen.
-const most_moves_named = 6
+// A longer list of lost moves or dropped pins would push the chart off the screen.
+const most_breaks_named = 6
 
 type State { app: App, desk: Desk }
 
@@ -40,9 +40,14 @@ fn State.save(edit self) {
 fn State.reload(edit self) {
   day = @desk.reload(@app.plan.agents) catch e { return @app.notice.add("Not loaded: {e.message}") }
   lost = @app.moves_missing_from(day.agents)
-  @app.replace_plan(day)
+  unpinned = @app.replace_plan(day)
   @app.notice = "Loaded the roster and the needs again."
   if not lost.is_empty() { @app.notice.add(" The roster lacks {describe(lost)}.") }
+  if not unpinned.is_empty() {
+    pins = if unpinned.size == 1 { "pin" } else { "pins" }
+    @app.notice.add(" Dropped {unpinned.size} {pins}: {first_few(unpinned)}.")
+  }
+
   @save()
 }
 
@@ -62,9 +67,11 @@ fn State.finish(edit self) {
   }
 }
 
-fn describe(lost: [Text]) -> Text {
-  more = if lost.size > most_moves_named { ", …" } else { "" }
-  "{lost.size} of your moves: {lost.first_items(most_moves_named).join(", ")}{more}"
+fn describe(lost: [Text]) -> Text { "{lost.size} of your moves: {first_few(lost)}" }
+
+fn first_few(breaks: [Text]) -> Text {
+  more = if breaks.size > most_breaks_named { ", …" } else { "" }
+  "{breaks.first_items(most_breaks_named).join(", ")}{more}"
 }
 
 fn State.print(edit self) {

@@ -300,7 +300,7 @@ test "whatever hours the needs are given, the same roster's moves can be undone"
   for choice in choices { _ = type_keys(edit app, keys[choice % keys.size]) }
 
   wider = idle_needs(hours.start + 96 - earlier % 80, hours.end + 96 + later)
-  app.replace_plan(
+  _ = app.replace_plan(
     office.plan_from(roster_file.parse(text, hours).text_with(app.plan.agents), wider)
   )
   _ = type_keys(edit app, "u".repeat(choices.size))
@@ -336,7 +336,8 @@ test "with the rows in any order, her pins, undos and lost moves are as if she h
   sorted_text = with_rows_shuffled(roster.text_with(unsorted.plan.agents), order)
   sorted_roster = roster_file.parse(sorted_text, first.hours())
   var sorted = copy unsorted
-  sorted.replace_plan(Plan.new(first.needs, sorted_roster.agents))
+  unpinned = sorted.replace_plan(Plan.new(first.needs, sorted_roster.agents))
+  expect unpinned.is_empty()
   for _ in 0..=choices.size {
     expect pinned_breaks(sorted) == pinned_breaks(unsorted)
     expect sorted.moves_missing_from(first.agents) == unsorted.moves_missing_from(first.agents)
@@ -364,7 +365,7 @@ test "they can't once a shift, a break or a window has changed, since they might
   var app = App.new(small_plan())
   _ = type_keys(edit app, "\t1")
   saved = office.roster_csv.replace("meal,12:15,12:45", "meal,13:15,13:45")
-  app.replace_plan(office.plan_from(saved.replace(was, now), office.needs_csv))
+  _ = app.replace_plan(office.plan_from(saved.replace(was, now), office.needs_csv))
   expect type_keys(edit app, "u").contains("There's nothing to undo.")
 }
 
