@@ -1031,3 +1031,34 @@ test "whatever is edited, a pin stays on the same agent, kind and start, or r na
     expect said.contains("Dropped {dropped} pin") == (dropped > 0)
   })
 }
+
+const needs_until_five = trio_needs + "16:00,1,0,0\n16:15,1,0,0\n16:30,1,0,0\n16:45,1,0,0\n"
+
+fn with_saras_extra_hour(roster: Str) -> Text {
+  roster.replace("Sara,shift,08:00,16:00", "Sara,shift,08:00,17:00")
+}
+
+test "q looks for her moves in a roster that only fits the new needs" with scenarios {
+  has_move = each(true, false)
+  in_office(() => {
+    app = open_trio()
+    press(app, "\t>", "Moved")
+    write_file("needs.csv", needs_until_five)
+    write_file("roster.csv", with_saras_extra_hour(if has_move { meal_moved } else { first_copy }))
+    if has_move {
+      expect_quiet_exit(app)
+    } else {
+      expect_warning_at_exit(app, "lacks 1 of your moves: Mona's meal at 12:15")
+    }
+  })
+}
+
+test "q is quiet about a move that wasn't saved, if a colleague's roster has it" with scenarios {
+  in_office(() => {
+    app = open_trio()
+    write_file("roster.csv", with_ali(meal_moved))
+    press(app, "\t>", "Not saved")
+    expect read_file("roster.csv") == with_ali(meal_moved)
+    expect_quiet_exit(app)
+  })
+}
