@@ -1,8 +1,8 @@
 // These tests run the real main on a simulated machine.
 import extra/tui
 import server/scenarios {
-  CommandResult, HostProcess, becomes_true, main_host, read_file, run_command, start_command, wait,
-  write_file,
+  CommandResult, HostProcess, becomes_true, main_host, read_file, remove_file, run_command,
+  start_command, wait, write_file,
 }
 import ./clock
 import ./office { needs_csv, pair_needs, pair_roster, roster_csv, trio_needs, trio_roster }
@@ -1060,5 +1060,45 @@ test "q is quiet about a move that wasn't saved, if a colleague's roster has it"
     press(app, "\t>", "Not saved")
     expect read_file("roster.csv") == with_ali(meal_moved)
     expect_quiet_exit(app)
+  })
+}
+
+test "a roster that fits the needs on the screen or on file is judged just by her move"
+    with scenarios {
+  // The screen has 08:00-16:00. An hour of 24 or more is on the day after the needs start.
+  on_file = each("gone", "broken", "8-16", "8-17", "9-15", "22-41")
+  (saras_shift, fits) = each(
+    ("08:00,16:00", true),
+    ("08:00,17:00", on_file is "8-17" | "22-41"),
+    ("23:00,07:00", on_file == "22-41"),
+    ("08:00,18:00", false),
+  )
+  (has_move, is_saved) = (each(true, false), each(true, false))
+  theirs = (if has_move { meal_moved } else { first_copy }).replace(
+    "Sara,shift,08:00,16:00,Arabic",
+    "Sara,shift,{saras_shift},Arabic English",
+  )
+  in_office(() => {
+    app = open_trio()
+    if is_saved { press(app, "\t>", "Moved") }
+    write_file("roster.csv", theirs)
+    if not is_saved { press(app, "\t>", "Not saved") }
+    match on_file.split('-').filter_map(hour => hour.to_int()) {
+      [from, to] => write_needs(from, to)
+      _ if on_file == "gone" => remove_file("needs.csv")
+      else => write_file("needs.csv", "time\n")
+    }
+
+    if fits and has_move { return expect_quiet_exit(app) }
+    expect_warning_at_exit(
+      app,
+      if not is_saved {
+        "it wasn't saved"
+      } else if fits {
+        "lacks 1 of your moves: Mona's meal at 12:15"
+      } else {
+        "your moves can't be found in the file"
+      },
+    )
   })
 }
