@@ -43,6 +43,8 @@
 21. Sorting the roster's rows never costs her a pin, an undo or a warning.
 22. `r` keeps a pin whenever the day that it loads has a break of the same agent, kind and start. It
     never drops one without saying so.
+23. At the end, a roster that something else has changed is judged only by whether it has her moves,
+    so long as it fits the needs on the screen or those now in the file.
 
 ## Other rules
 - The shortage that's shown is the least total possible. When two lines both want the last bilingual
@@ -79,7 +81,10 @@
   roster with its moves is printed, and the exit code is 1, unless a signal stopped the program.
   A control character in it is printed as `?`.
 - The same happens at the end if a break that was moved isn't at that time in the roster file any
-  more, or if there were moves and the file no longer loads. The file is left as it is.
+  more, or if there were moves and the file fits neither set of needs (rule 23). Its mistake is given
+  against the needs in the file, if those load. The file is left as it is.
+- If a colleague's change stopped a save, but their roster has all of her moves, the screen says "Not
+  saved" until `r`, and `q` says nothing.
 - If something else has changed the roster, `r` takes that version, and says which of the moves it
   lacks, naming up to six. It doesn't make them again, since the file's times may be a colleague's
   decision. The undo history goes too, and earlier moves aren't looked for again, unless the shifts

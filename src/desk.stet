@@ -3,12 +3,12 @@ import io
 import ./agent { Agent }
 import ./clock { Span }
 import ./day_sheet
-import ./needs
+import ./needs { Needs }
 import ./plan { Plan }
 import ./roster { Roster }
 
-// Both are for the team leader to read, but the advice only applies while the screen is open.
-pub data Trouble { message: Text, advice: Text = "" }
+// Both texts are for the team leader to read, but the advice only applies while the screen is open.
+pub data Trouble { message: Text, advice: Text = "", is_outside_change: Bool = false }
 
 pub data Paths { roster: Path, needs: Path }
 
@@ -34,22 +34,30 @@ fn read(path: Path) -> Text {
 }
 
 fn load(paths: Paths, roster_text: Str) -> (Roster, Plan) {
-  needs_text = read(paths.needs)
-  wanted = needs.parse(needs_text) catch e {
-    fail Trouble { message: "{paths.needs.display()}: {e.message}" }
-  }
-
+  wanted = read_needs(paths.needs)
   team = parse_roster(paths.roster, roster_text, wanted.hours)
   (team, Plan.new(wanted, team.agents))
+}
+
+fn read_needs(path: Path) -> Needs {
+  text = read(path)
+  needs.parse(text) catch e { fail Trouble { message: "{path.display()}: {e.message}" } }
 }
 
 fn parse_roster(path: Path, text: Str, hours: Span) -> Roster {
   roster.parse(text, hours) catch e { fail Trouble { message: "{path.display()}: {e.message}" } }
 }
 
-// Returns the agents that the roster file has now, whoever saved it last.
+// Returns the agents that the roster file has now, whoever saved it last. It may fit either
+// these hours or those that the needs' file has now.
 pub fn Desk.agents_on_file(self, hours: Span) -> List<Agent> {
-  parse_roster(@paths.roster, read(@paths.roster), hours).agents
+  text = read(@paths.roster)
+  team = parse_roster(@paths.roster, text, hours) catch mistake {
+    wanted = read_needs(@paths.needs) catch _ { fail mistake }
+    parse_roster(@paths.roster, text, wanted.hours)
+  }
+
+  team.agents
 }
 
 pub fn Desk.roster_text(self, agents: [Agent]) -> Text { @roster.text_with(agents) }
@@ -64,6 +72,7 @@ pub fn Desk.save(edit self, agents: [Agent]) {
       fail Trouble {
         message: "something else has changed {@paths.roster.display()}.",
         advice: "Press r to load it and drop your unsaved moves, or q to quit and list them.",
+        is_outside_change: true,
       }
     }
 

@@ -52,19 +52,26 @@ fn State.reload(edit self) {
 }
 
 // Fails unless the roster file has every move. A spreadsheet may have saved an older copy over
-// them.
+// them, and a colleague's version may have those that couldn't be saved in it.
 fn State.finish(edit self) {
-  @desk.save(@app.plan.agents) catch e { fail Trouble { message: "it wasn't saved: {e.message}" } }
-  if not @app.has_moved() { return }
+  @desk.save(@app.plan.agents) catch e {
+    if e.is_outside_change and @lost_moves_warning() is none { return }
+    fail Trouble { message: "it wasn't saved: {e.message}" }
+  }
+
+  if @lost_moves_warning() is some(message) { fail Trouble { message } }
+}
+
+fn State.lost_moves_warning(self) -> Text? {
+  if not @app.has_moved() { return none }
 
   on_file = @desk.agents_on_file(@app.plan.hours()) catch e {
-    fail Trouble { message: "your moves can't be found in the file: {e.message}" }
+    return "your moves can't be found in the file: {e.message}"
   }
 
   lost = @app.moves_missing_from(on_file)
-  if not lost.is_empty() {
-    fail Trouble { message: "something else has changed the file, which lacks {describe(lost)}" }
-  }
+  if lost.is_empty() { return none }
+  "something else has changed the file, which lacks {describe(lost)}"
 }
 
 fn describe(lost: [Text]) -> Text { "{lost.size} of your moves: {first_few(lost)}" }
