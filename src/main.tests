@@ -1102,3 +1102,36 @@ test "a roster that fits the needs on the screen or on file is judged just by he
     )
   })
 }
+
+test "two agents don't exchange lines when a third goes to French" with scenarios {
+  in_office(() => {
+    write_file("needs.csv", "time,arabic,english,french\n09:45,1,1,0\n10:00,1,2,1\n")
+    expect print_day([
+      "Mona,shift,09:45,10:15,Arabic French,,",
+      "Omar,shift,09:45,10:15,Arabic English,,",
+      "Sara,shift,09:45,10:15,Arabic English,,",
+    ])
+      == CommandResult {
+        stdout: """
+          Break lanes for 09:45-10:15
+
+          Mona
+            Shift 09:45-10:15, speaks Arabic, French
+            09:45-10:00  Arabic calls
+            10:00-10:15  French calls
+
+          Omar
+            Shift 09:45-10:15, speaks Arabic, English
+            09:45-10:15  English calls
+
+          Sara
+            Shift 09:45-10:15, speaks Arabic, English
+            09:45-10:15  Arabic calls
+
+          Short by 15 agent-minutes
+            10:00-10:15  English is 1 short
+
+          """,
+      }
+  })
+}
