@@ -37,6 +37,26 @@ pub spec fn is_best(speaks: [Languages], need: Need, lines: [Language?]) -> Bool
   }
 }
 
+// Two agents have each gone to the other's previous line, or three have gone round in a ring. With
+// three lines, any larger group that trades lines among themselves includes one of those.
+pub spec fn has_trade(previous: [Language?], lines: [Language?]) -> Bool {
+  any first in 0..lines.size {
+    any second in 0..lines.size {
+      takes_line_of(previous, lines, first, second)
+        and (takes_line_of(previous, lines, second, first) or any third in 0..lines.size {
+          takes_line_of(previous, lines, second, third)
+            and takes_line_of(previous, lines, third, first)
+        })
+    }
+  }
+}
+
+spec fn takes_line_of(previous: [Language?], lines: [Language?], agent: Int, other: Int) -> Bool {
+  lines.get(agent) is some(some(line))
+    and previous.get(other) == some(some(line))
+    and previous.get(agent) != some(some(line))
+}
+
 pub spec fn speaks_any(speaks: Languages, group: Languages) -> Bool {
   (speaks.arabic and group.arabic)
     or (speaks.english and group.english)

@@ -14,6 +14,7 @@ pub type Plan {
   assignments: List<Assignment>,
 }
   claim is_covered(@needs, @agents, @assignments) and @assignments.size == @needs.by_quarter.size
+  claim has_no_trades(@agents.size, @assignments)
 
 // The quarter hours from the start of the day each have an assignment that keeps every rule.
 spec fn is_covered(needs: Needs, agents: [Agent], assignments: [Assignment]) -> Bool {
@@ -79,6 +80,24 @@ spec fn answers_every_line(agents: [Agent], quarter: Int, need: Need, lines: [La
   }
 }
 
+// Agents never trade the lines that they last answered, whether or not a break came between.
+spec fn has_no_trades(agent_count: Int, assignments: [Assignment]) -> Bool {
+  latest = assignments.last() else return true
+  earlier = assignments[..assignments.size - 1]
+  has_no_trades(agent_count, earlier)
+    and not cover.has_trade(last_answered(agent_count, earlier), latest)
+}
+
+spec fn last_answered(agent_count: Int, assignments: [Assignment]) -> [Language?] {
+  range_list(0, agent_count).map(lane => last_line(lane, assignments))
+}
+
+spec fn last_line(lane: Int, assignments: [Assignment]) -> Language? {
+  latest = assignments.last() else return none
+  if latest.get(lane) is some(some(line)) { return line }
+  last_line(lane, assignments[..assignments.size - 1])
+}
+
 pub fn Plan.new(take needs: Needs, take agents: List<Agent>) -> Plan {
   claim result.needs == needs and result.agents == agents
 
@@ -90,6 +109,7 @@ pub fn Plan.new(take needs: Needs, take agents: List<Agent>) -> Plan {
 // wanted on another.
 fn assign_day(needs: Needs, agents: [Agent]) -> List<Assignment> {
   claim is_covered(needs, agents, result) and result.size == needs.by_quarter.size
+  claim has_no_trades(agents.size, result)
 
   var assignments = List<Assignment>(), last_lines = List<Language?>.filled(agents.size, none)
   for at, need in needs.by_quarter {
