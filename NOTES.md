@@ -45,6 +45,8 @@
     never drops one without saying so.
 23. At the end, a roster that something else has changed is judged only by whether it has her moves,
     so long as it fits the needs on the screen or those now in the file.
+24. No agents trade the lines that they last answered, in a pair or in a ring of three, even across a
+    break.
 
 ## Other rules
 - The shortage that's shown is the least total possible. When two lines both want the last bilingual

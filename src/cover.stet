@@ -4,7 +4,7 @@
 // which is none of them for someone who's away, and `lines` has the one that each is answering.
 import ./language { Language, Languages, Need, PerLine }
 
-part cover_progress
+part cover_progress, cover_trades
 
 // Nobody is on a line that they can't answer.
 pub spec fn is_possible(speaks: [Languages], lines: [Language?]) -> Bool {
@@ -133,6 +133,7 @@ pub fn assign(speaks: [Languages], need: Need, previous: [Language?]) -> List<La
   claim is_complete(speaks, result)
   claim is_best(speaks, need, result)
   claim total_unmet(need, result) == least_unmet(speaks, need)
+  claim if could_stay(speaks, previous) { not has_trade(previous, result) }
 
   // No line that's needed goes unanswered while one of its speakers shares another with a
   // colleague, or is on one that needs nobody.
@@ -145,13 +146,17 @@ pub fn assign(speaks: [Languages], need: Need, previous: [Language?]) -> List<La
   }
 
   var lines = List.filled_by(speaks.size, i => starting_line(speaks[i], previous[i]))
-  while next_route(speaks, need, lines) is some(route) {
+  loop {
     invariant is_complete(speaks, lines)
-    decreases (total_unmet(need, lines), unevenness(need, lines))
+    decreases (total_unmet(need, lines), unevenness(need, lines), changes(previous, lines))
 
-    spec before = lines
-    follow(speaks, edit lines, route)
-    proof makes_progress(need, before, lines, route)
+    if next_route(speaks, need, lines) is some(route) {
+      spec before = lines
+      follow(speaks, edit lines, route)
+      proof makes_progress(need, before, lines, route)
+    } else if not undo_trade(speaks, previous, edit lines) {
+      break
+    }
   }
 
   proof settled_is_best(speaks, need, lines)

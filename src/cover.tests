@@ -23,6 +23,13 @@ test "nobody changes line without a reason" {
   expect assign(team("AE AF EF E"), need_of(1, 1, 1), lines_of("EAEE")) == lines_of("EAFE")
 }
 
+test "a pair or a ring that has traded lines goes back, and a chain doesn't" {
+  (traded, left) = each(("EAF", "AEF"), ("EFA", "AEF"), ("FAE", "AEF"), ("EFF", "EFF"))
+  var lines = lines_of(traded)
+  expect undo_trade(team("AEF AEF AEF"), lines_of("AEF"), edit lines) == (left != traded)
+  expect lines == lines_of(left)
+}
+
 test "a small line isn't left unanswered to keep a large one full" {
   expect assign(team("A A A AF"), need_of(4, 0, 2), lines_of("AAAA")) == lines_of("AAAF")
 }

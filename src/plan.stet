@@ -113,6 +113,12 @@ fn assign_day(needs: Needs, agents: [Agent]) -> List<Assignment> {
 
   var assignments = List<Assignment>(), last_lines = List<Language?>.filled(agents.size, none)
   for at, need in needs.by_quarter {
+    invariant has_no_trades(agents.size, assignments)
+    invariant last_lines == last_answered(agents.size, assignments)
+    invariant every lane, last in last_lines {
+      if last is some(line) { agents[lane].speaks.at(line) }
+    }
+
     lines = assign_quarter(agents, needs.hours.start + at, need, last_lines)
     for index, line in lines { last_lines[index] = line else last_lines[index] }
     assignments.push(lines)
@@ -131,6 +137,9 @@ fn assign_quarter(
   claim cover.total_unmet(need, result) == cover.least_unmet(on_duty(agents, quarter), need)
   claim leaves_nobody_idle(agents, quarter, result)
   claim answers_every_line(agents, quarter, need, result)
+  claim if cover.could_stay(on_duty(agents, quarter), previous) {
+    not cover.has_trade(previous, result)
+  }
 
   cover.assign(speakers(agents, quarter), need, previous)
 }

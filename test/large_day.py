@@ -3,6 +3,7 @@
 
 It then checks the printed sheet against the saved roster and the needs, by rules of its own.
 """
+import itertools
 import os
 import random
 import re
@@ -85,14 +86,22 @@ def check_sheet(sheet, roster, needs):
     _, *days, summary = sheet.split("\n\n")
     assert len(days) == AGENTS
     staffed = [dict.fromkeys(LINES, 0) for _ in needs]
+    changes = [set() for _ in needs]
     for day in days:
-        name, on_calls = day.split("\n")[0], []
+        name, on_calls, last_line = day.split("\n")[0], [], None
         for start, end, line in re.findall(r"(\S+)-(\S+)  (\w+) calls", day):
             assert line in speaks[name]
+            changes[quarters(start, end).start].add((last_line, line))
+            last_line = line
             for quarter in quarters(start, end):
                 on_calls.append(quarter)
                 staffed[quarter][line] += 1
         assert on_calls == sorted(free[name])
+
+    # No pair or ring of agents trades the lines that they last answered.
+    for made in changes:
+        for a, b, c in itertools.permutations(LINES):
+            assert not {(a, b), (b, a)} <= made and not {(a, b), (b, c), (c, a)} <= made
 
     shown = [dict.fromkeys(LINES, 0) for _ in needs]
     for start, end, words in re.findall(r"  (\S+)-(\S+)  (.*)", summary):
