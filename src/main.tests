@@ -1135,3 +1135,25 @@ test "two agents don't exchange lines when a third goes to French" with scenario
       }
   })
 }
+
+test "an undo is saved already if an older copy has put the break back" with scenarios {
+  in_office(() => {
+    app = open_trio()
+    press(app, "\t>", "Moved")
+    write_file("roster.csv", first_copy)
+    press(app, "u", "Moved Mona's meal to 12:00")
+    expect not screen(app).contains("Not saved")
+    expect_quiet_exit(app)
+  })
+}
+
+test "so is a move that somebody else made first, and the next is saved as usual" with scenarios {
+  in_office(() => {
+    app = open_trio()
+    write_file("roster.csv", meal_moved)
+    press(app, "\t>", "Moved Mona's meal to 12:15")
+    expect not screen(app).contains("Not saved")
+    press(app, ">", "Moved Mona's meal to 12:30")
+    expect read_file("roster.csv") == trio_roster(monas_meal: "12:30,13:00")
+  })
+}
