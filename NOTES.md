@@ -47,6 +47,7 @@
     so long as it fits the needs on the screen or those now in the file.
 24. No agents trade the lines that they last answered, in a pair or in a ring of three, even across a
     break.
+25. A file that's already exactly what a save would write counts as saved, whoever wrote it.
 
 ## Other rules
 - The shortage that's shown is the least total possible. When two lines both want the last bilingual

@@ -62,13 +62,16 @@ pub fn Desk.agents_on_file(self, hours: Span) -> List<Agent> {
 
 pub fn Desk.roster_text(self, agents: [Agent]) -> Text { @roster.text_with(agents) }
 
-// Writes the moves to the roster file, unless it has them already.
+// Writes the moves to the roster file, unless it has just that text already, whoever wrote it.
 pub fn Desk.save(edit self, agents: [Agent]) {
   text = @roster_text(agents)
   if @ours == [text] { return }
 
+  // Such a file is still synced if it can be, but it counts as saved either way.
+  has_text = (read(@paths.roster) == text) catch _ { false }
   io.update(@paths.roster, wait: save_wait, found => {
-    if not (found is some(bytes) and @ours.any(each => each.bytes == bytes)) {
+    if not (found is some(bytes)
+        and (bytes == text.bytes or @ours.any(each => each.bytes == bytes))) {
       fail Trouble {
         message: "something else has changed {@paths.roster.display()}.",
         advice: "Press r to load it and drop your unsaved moves, or q to quit and list them.",
@@ -78,8 +81,10 @@ pub fn Desk.save(edit self, agents: [Agent]) {
 
     copy text.bytes
   }) catch io.Error(e) {
-    @ours.push_unique(text)
-    fail Trouble { message: e.unquoted() }
+    if not has_text {
+      @ours.push_unique(text)
+      fail Trouble { message: e.unquoted() }
+    }
   }
 
   @ours = [text]
