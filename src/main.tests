@@ -1157,3 +1157,25 @@ test "so is a move that somebody else made first, and the next is saved as usual
     expect read_file("roster.csv") == trio_roster(monas_meal: "12:30,13:00")
   })
 }
+
+test "midnight to midnight reads 00:00-24:00, and other midnights read 00:00" with scenarios {
+  in_office(() => {
+    write_needs(0, 24)
+    printed = print_day(["Mona,shift,00:00,24:00,Arabic,,", "Omar,shift,16:00,24:00,Arabic,,"])
+    expect printed.stdout == """
+      Break lanes for 00:00-24:00
+
+      Mona
+        Shift 00:00-24:00, speaks Arabic
+        00:00-24:00  Arabic calls
+
+      Omar
+        Shift 16:00-00:00, speaks Arabic
+        16:00-00:00  Arabic calls
+
+      Every line is covered.
+
+      """
+    press(start_command("roster.csv needs.csv", has_terminal: true), "", "Break lanes  00:00-24:00")
+  })
+}
