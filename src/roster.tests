@@ -206,6 +206,15 @@ test "00:00 to 24:00 is a whole day, which only fits needs of those hours" {
     == "row 2: 00:00-24:00 isn't within the needs' hours, {other.text()}"
 }
 
+test "every shift that a roster can hold is shown in times that load as that shift" {
+  start = each(0..96)
+  for length in 1..=if start == 0 { 96 } else { 95 } {
+    worked = Span { start, end: start + length }
+    row = "A,shift,{worked.text().replace("-", ",")},French,,"
+    expect parse(heading + row, worked).agents[0].shift == worked
+  }
+}
+
 expect mistake_in(shift + "Mona,meal,12:00,12:30,,,\nMona,rest,12:15,12:30,,,")
   == "row 4: Mona's rest is over the meal at 12:00-12:30"
 
