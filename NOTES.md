@@ -116,4 +116,5 @@
 - Two breaks that start together can be swapped. Nothing changes, but it takes its turn at `u`.
 - If an agent's two breaks of one kind and length are swapped, an older copy of the roster still has
   such a break at both times, so neither move is called lost.
-- The screen and the sheet show midnight as 00:00, so a shift of 00:00 to 24:00 reads 00:00-00:00.
+- Anything that runs from midnight to midnight reads 00:00-24:00. Any other midnight reads 00:00, as
+  in 16:00-00:00. A window of 00:00 to 24:00 is all of the needs' hours, and is shown as those.

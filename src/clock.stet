@@ -23,7 +23,11 @@ pub fn Span.contains(self, inner: Span) -> Bool { @start <= inner.start and inne
 
 pub fn Span.overlaps(self, other: Span) -> Bool { @start < other.end and other.start < @end }
 
-pub fn Span.text(self) -> Text { "{label(@start)}-{label(@end)}" }
+pub fn Span.text(self) -> Text {
+  // 00:00-00:00 would read as a day off.
+  if @start % quarters_per_day == 0 and @length() == quarters_per_day { return "00:00-24:00" }
+  "{label(@start)}-{label(@end)}"
+}
 
 pub fn minutes(quarters: Int) -> Int { quarters * 15 }
 

@@ -15,3 +15,4 @@ test "a label reads back as its time of day" {
 }
 
 expect Span { start: 88, end: 121 }.text() == "22:00-06:15"
+expect Span { start: 24, end: 120 }.text() == "06:00-06:00"
