@@ -1,10 +1,9 @@
 # Notes
 
 ## Open questions
-- Should breaks of different lengths be made to fit when they're swapped? For now each takes the
-  other's start and keeps its own length (rule 3), and a swap that would then break rule 4 is
-  refused. So a rest at 12:00-12:15 can't be swapped with its owner's meal at 12:15-12:45, though
-  they'd fit in the other order if the rest started at 12:30.
+- Should a move be saved in a roster that has only been sorted, before she has pressed `r`? For now a
+  sort is an outside change like any other (rule 6). So that one move shows "Not saved", and `r`
+  drops it and any pin on its break, and names them. Her other pins and earlier moves are kept.
 
 ## Rules that must always hold
 1. An agent covers one line at a time, in a language they speak, and only while on shift and not
@@ -21,7 +20,8 @@
 8. A shift from a time to that same time never covers a line.
 9. Spaces in a name never make one agent into two.
 10. At `r` and at the end, she's told of a move just when the roster file lacks it. A lost move is
-    reported even if another agent, or another kind of break, has that time.
+    reported even if another agent, or another kind of break, has that time. An undo counts as a
+    move. Moves from before an `r` that cleared undo's history no longer do.
 11. A proposal that's taken leaves just the shortage that it said, which is less than before. The
     proposed day, taken whole, keeps every break's length, and rules 4 and 12 to 15.
 12. A proposal never moves a pinned break. With `A`, it moves none from or to before the cursor.
@@ -39,7 +39,8 @@
 19. A swap moves no break but those two, and changes the day's shortage by just what it says. Each
     takes the other's start, and keeps its own length, window and pin.
 20. A swap is refused just if the day that it would leave breaks rule 4. Shortages, pins and rules
-    13 to 15 don't stop it.
+    13 to 15 don't stop it. Breaks are never made to fit, so one agent's back-to-back breaks can't
+    be swapped if the shorter is first.
 21. Sorting the roster's rows never costs her a pin, an undo or a warning.
 22. `r` keeps a pin whenever the day that it loads has a break of the same agent, kind and start. It
     never drops one without saying so.
@@ -84,23 +85,23 @@
   roster with its moves is printed, and the exit code is 1, unless a signal stopped the program.
   A control character in it is printed as `?`.
 - The same happens at the end if a break that was moved isn't at that time in the roster file any
-  more, or if there were moves and the file fits neither set of needs (rule 23). Its mistake is given
-  against the needs in the file, if those load. The file is left as it is.
-- If a colleague's change stopped a save, but their roster has all of her moves, the screen says "Not
-  saved" until `r`, and `q` says nothing.
+  more, or if there were moves and the file fits neither set of needs (rule 23). Its mistake is
+  given against the needs in the file, if those load. The file is left as it is.
+- If a colleague's change stopped a save, but their roster has all of her moves, the screen says
+  "Not saved" until `r`, and `q` says nothing.
 - If something else has changed the roster, `r` takes that version, and says which of the moves it
   lacks, naming up to six. It doesn't make them again, since the file's times may be a colleague's
   decision. The undo history goes too, and earlier moves aren't looked for again, unless the shifts
   and breaks are still those on the screen, in any order. If they're those of her last save, the
   history goes back to what it was then.
-- A pin is kept at `r` even if its break's length or window has changed. Dropped pins are named after
-  any lost moves, and don't come back if their breaks do.
-- The lanes are in the order of the shifts' rows. At `r`, the cursor keeps its place in the chart, so
-  after a sort it may be on another agent.
+- A pin is kept at `r` even if its break's length or window has changed. Dropped pins are named
+  after any lost moves, and don't come back if their breaks do.
+- At `r`, the cursor keeps its place in the chart, so after a sort it may be on another agent. If
+  the new needs start on the other side of midnight, it doesn't keep its time.
 - A proposal's rules are measured from the day as it is when she asks. So asking again after taking
   one may move a break by another 90 minutes.
-- Among times that leave the same shortage, a proposal prefers to leave a break alone, and then the
-  nearest, and then the earlier.
+- Among times that leave the same shortage, a proposal tends to take the nearest, but it promises
+  only rule 16.
 - With `A`, the figures are still the whole day's, including the one for a day with no breaks.
 - If there's no proposal, the figure for a day with no breaks is part of the message, and goes at
   the next key.
@@ -115,6 +116,7 @@
   command keeps it, and so does a save that's tried again. Other messages appear below the question.
 - Two breaks that start together can be swapped. Nothing changes, but it takes its turn at `u`.
 - If an agent's two breaks of one kind and length are swapped, an older copy of the roster still has
-  such a break at both times, so neither move is called lost.
+  such a break at both times, so neither move is called lost, even if the swap wasn't saved over
+  that copy. `r` takes it as the same day with two rows exchanged.
 - Anything that runs from midnight to midnight reads 00:00-24:00. Any other midnight reads 00:00, as
   in 16:00-00:00. A window of 00:00 to 24:00 is all of the needs' hours, and is shown as those.

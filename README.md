@@ -46,7 +46,8 @@ covered, and `+` means some to spare.
 | `r` | Load both files again |
 | `?`, `q` | Help, quit |
 
-Each move is saved in the roster at once. Only that break's `from` and `to` cells change.
+Each move is saved in the roster at once. Only that break's `from` and `to` cells change. `p` prints
+the day on the screen, even if the files have changed since, so press `r` first if they may have.
 
 ## Swaps
 Press `s` on one break, select another, and press `s` again. They may be of any kinds, and may be
@@ -78,9 +79,9 @@ your own moves:
 3. A meal or a rest that's moved ends up an hour clear of the agent's other meals and rests.
 4. No quarter hour that needs a language loses its last available speaker of it.
 
-It may not be the best day possible, but retiming any one or two breaks wouldn't improve it, and
-nobody is moved for nothing. Pins aren't saved, and `r` keeps them just when it keeps undo's
-history.
+It may not be the best day possible, but retiming any one or two breaks wouldn't improve it, and no
+one break could be put back for free. It may still have two agents trade times, or take the later of
+two equally near ones.
 
 ## The files
 Both are CSV in UTF-8, and may have other columns of your own. Every time is on a quarter hour. The
@@ -105,13 +106,21 @@ The roster has a row for each agent's `shift`, and one for each `meal`, `prayer`
 - **Names.** Case, spaces and invisible marks don't count, so "Abdel Rahman" and "Abdelrahman" are
   one agent. The screen and the sheet spell him as his shift's row does, and a save keeps each row's
   own spelling. Any other, such as "Abdel-Rahman" or "Abdul Rahman", is another agent, so use the
-  same letters in all of his rows. If two people share a name, add a family name or a number.
+  same letters in all of his rows. Names that differ by a hamza, such as أحمد and احمد, are two
+  agents too. If two people share a name, add a family name or a number.
 - **Long windows.** A window of up to 12 hours is taken as written. A longer one that reaches
   outside the needs' hours is refused if it may be backward. Write just the part of it that's in the
   shift: on a shift of 20:00 to 08:00, write 19:00 to 07:30 as 20:00 to 07:30.
 - **Night shifts.** An agent has one shift, within the needs' hours, so needs of 00:00-24:00 can't
   hold 22:00 to 06:00, whole or in two parts. Write the shift in one row, and have the needs run
-  past midnight, such as with rows from 20:00 to 07:45.
+  past midnight, such as with rows from 20:00 to 07:45. If `r` loads needs that start on the other
+  side of midnight, the cursor jumps, so put it back before you press `A`.
+- **Back-to-back breaks.** In a swap, each break takes the other's start, so one agent's
+  back-to-back breaks can't be swapped if the shorter is first. A rest at 12:00-12:15 and a meal at
+  12:15-12:45 would overlap, so move them by hand.
+- **Like breaks.** Your own columns aren't compared. So if you swap an agent's two breaks of one
+  kind and length, and an older copy is saved over the roster, you aren't told that the swap is
+  lost.
 - **Bilingual agents in proposals.** One agent may count as the last speaker of two languages,
   though they can only answer one. So a proposal that lowers the day's shortage may leave a needed
   line unanswered. Once you take it, the chart shows what's left short.
@@ -186,8 +195,8 @@ program does, so those lookups are only tested.
   by hand or `r`.
 - The wording of every message and offer, which includes whether it says "fills" or "opens".
 - That a proposal is found whenever retiming one or two breaks would help, that no such retiming
-  improves it, and that nobody is moved for nothing. Small generated days are compared with a model
-  that tries every pair of moves.
+  improves it, and that no one break could be put back for free. Small generated days are compared
+  with a model that tries every pair of moves.
 - A proposal's heading and rows, the figure for a day with no breaks, which break `x` pins, and that
   the roster file has all of a proposal or none of it, whatever fails.
 - Which keys drop a swap's mark, and that the roster file has all of a swap or none of it, whatever

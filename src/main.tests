@@ -1179,3 +1179,31 @@ test "midnight to midnight reads 00:00-24:00, and other midnights read 00:00" wi
     press(start_command("roster.csv needs.csv", has_terminal: true), "", "Break lanes  00:00-24:00")
   })
 }
+
+test "p prints the day on the screen, even if the files have changed since" with scenarios {
+  in_office(() => {
+    app = open_trio()
+    before = run_command("--print roster.csv needs.csv").stdout
+    write_file("roster.csv", with_ali(meal_moved))
+    write_file("needs.csv", needs_until_five)
+    press(app, "p", "ready for the printer")
+    expect read_file("day-sheet.txt") == before
+  })
+}
+
+test "an undo counts as one of her moves" with scenarios {
+  in_office(() => {
+    app = open_trio()
+    press(app, "\t>u", "Moved Mona's meal to 12:00")
+    write_file("roster.csv", trio_roster(monas_meal: "14:00,14:30"))
+    expect_warning_at_exit(app, "lacks 1 of your moves: Mona's meal at 12:00")
+  })
+}
+
+test "names that differ by a hamza are two agents" with scenarios {
+  in_office(() => {
+    write_needs(12, 14, need: "2,0,0")
+    shift = "shift,12:00,14:00,Arabic,,"
+    expect print_day(["أحمد,{shift}", "احمد,{shift}"]).stdout.contains("Every line is covered")
+  })
+}

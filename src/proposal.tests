@@ -51,7 +51,7 @@ test "breaks that already break the rules may stay where they are" {
   expect proposed(early, ["14:15-14:30"]) == "rest 14:15: 45"
 }
 
-test "among equals, the nearest time is proposed, and then the earlier" {
+test "a lone break is proposed at the nearest of equal times, and then the earlier" {
   expect proposed([meal], ["10:30-11:00", "12:30-14:00"]) == "meal 12:30: 0"
   expect proposed([meal], ["11:00-11:30", "13:00-13:30"]) == "meal 11:00: 0"
 }
@@ -136,7 +136,7 @@ fn better_retiming(day: Plan, scope: Scope, starts: Starts) -> (Move, Move)? {
   none
 }
 
-test "a proposal keeps the rules, moves nobody for nothing, and can't be bettered" (seed: u64) {
+test "a proposal keeps the rules, needs each of its moves, and can't be bettered" (seed: u64) {
   (day, scope) = model.tight_day(seed)
   expect_good_proposal(day, scope)
 }
