@@ -1,7 +1,8 @@
 #!/usr/bin/env python3
 """Takes and undoes proposals for large teams with five breaks each, within the times allowed.
 
-It checks each saved roster against the proposal's heading, by rules of its own.
+It checks each saved roster against the proposal's heading, by rules of its own. The rows are
+reversed before the undo.
 """
 import random
 
@@ -37,6 +38,13 @@ def write_files(agents, shift_length, has_wide_windows):
         for quarter, need in enumerate(needs):
             file.write(",".join([label(quarter)] + [str(need[line]) for line in LINES]) + "\n")
     return needs
+
+
+def reverse_rows():
+    with open("roster.csv") as file:
+        heading, *rows = file
+    with open("roster.csv", "w") as file:
+        file.writelines([heading, *reversed(rows)])
 
 
 def time_of(row):
@@ -114,5 +122,7 @@ for agents, shift_length, has_wide_windows, seconds in [
         press(b"\r", b"Moved")
         check_proposal(screen, before, read_roster(), needs)
         press(b"\x0cr", b"Loaded")
+        reverse_rows()
+        press(b"r\x0c", f"Agent {agents - 1}".encode())
         press(b"\x0cu", b"Put back")
-    assert read_roster() == before
+    assert read_roster() == before[::-1]
