@@ -99,6 +99,18 @@ The roster has a row for each agent's `shift`, and one for each `meal`, `prayer`
     Mona,shift,12:00,12:45,Arabic French,,
     Mona,prayer,12:15,12:30,,12:00,12:30
 
+### Editing them while the program is open
+Press `r` after an edit. Until you do, a move isn't saved in a roster that has changed, unless the
+file is already exactly what the save would write.
+- **Sorting** the rows costs you no pin, undo or warning. The lanes follow the order of the shifts'
+  rows, and a save keeps the file's order. After any other change to the shifts or breaks, undo's
+  history goes, and your earlier moves aren't looked for again.
+- **Pins** aren't saved, but `r` keeps one whenever the new day has a break of the same agent, kind
+  and start. Otherwise it says so, as in "Dropped 1 pin: Mona's meal at 12:00.", naming up to six.
+- **Lost moves.** If a spreadsheet saves an older copy over your moves, `r` names them, and quitting
+  prints the roster with them. An undo counts as one of your moves. When you quit, the roster may
+  fit either the needs on the screen or those now in the file.
+
 ### Limits
 - **Days off.** Leave out an agent who has the day off, and their breaks. A shift or a break whose
   two times are the same on the clock, such as 00:00 to 00:00 or 06:00 to 06:00, is refused. The one
@@ -134,6 +146,8 @@ These hold of the day that the program works out. Drawing and printing it are on
   only if every line is covered all day.
 - A needed line only goes unanswered if each available agent who speaks its language is alone on
   another needed line.
+- No two agents exchange the lines that they last answered, and no three pass them round in a ring,
+  whether or not a break came between.
 - Every quarter hour that's short has a reason, such as "French needs 2, and only 1 available agent
   speaks it", and no other does. Its two numbers differ by that quarter hour's whole shortage.
 - Reassigning the agents for a quarter hour always finishes.
@@ -190,9 +204,10 @@ program does, so those lookups are only tested.
 - Reading the files' text, which includes refusing a backward window and an agent with no language,
   matching names, giving each agent the times from their own rows, and finding the first mistake. So
   is which long windows are backward on a night's needs.
-- Saving and loading again, noticing lost moves, and which command each key runs.
+- Saving and loading again, which includes refusing a save just if it would change a colleague's
+  text. So are noticing lost moves, and which command each key runs.
 - That pins and undo's history are kept right from one command to the next, such as through a move
-  by hand or `r`.
+  by hand, or through `r` once the rows are sorted or edited, and that `r` names a dropped pin.
 - The wording of every message and offer, which includes whether it says "fills" or "opens".
 - That a proposal is found whenever retiming one or two breaks would help, that no such retiming
   improves it, and that no one break could be put back for free. Small generated days are compared
@@ -211,5 +226,4 @@ program does, so those lookups are only tested.
   of up to three hours that could each go anywhere in a shift of nearly 24 hours.
 
 Each save checks at run time that nothing else has changed the roster, though it can't see a program
-that writes in the same instant. If a spreadsheet saves an older copy over your moves, `r` names
-them, and quitting prints the roster with them. Nothing notices a copy that's saved after you quit.
+that writes in the same instant. Nothing notices a copy that's saved after you quit.

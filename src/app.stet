@@ -78,7 +78,7 @@ fn App.history(self) -> History {
   History { agents: @plan.agents, undo_moves: @undo_moves, moved_breaks: @moved_breaks }
 }
 
-// Call this when the roster file has every move so far.
+// Call this after each save that succeeds.
 pub fn App.record_save(edit self) { @saved = @history() }
 
 pub fn App.has_moved(self) -> Bool { not @moved_breaks.is_empty() }

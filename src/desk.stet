@@ -67,7 +67,7 @@ pub fn Desk.save(edit self, agents: [Agent]) {
   text = @roster_text(agents)
   if @ours == [text] { return }
 
-  // Such a file is still synced if it can be, but it counts as saved either way.
+  // A file that has the text is still synced if it can be, but counts as saved either way.
   has_text = (read(@paths.roster) == text) catch _ { false }
   io.update(@paths.roster, wait: save_wait, found => {
     if not (found is some(bytes)
