@@ -42,7 +42,6 @@ fn put_back(previous: [Language?], edit lines: [Language?], agent: Size) {
     changes(previous, lines) < changes(previous, old lines)
   }
 
-  proof one_change_fewer(previous, lines, agent)
   lines[agent] = previous[agent]
 }
 
@@ -106,14 +105,4 @@ spec fn changes(previous: [Language?], lines: [Language?]) -> Int {
   last = lines.size - 1
   if last < 0 or last >= previous.size { return 0 }
   changes(previous, lines[..last]) + if lines[last] == previous[last] { 0 } else { 1 }
-}
-
-proof fn one_change_fewer(previous: [Language?], lines: [Language?], agent: Int) {
-  require 0 <= agent < lines.size <= previous.size
-
-  claim if lines[agent] != previous[agent] {
-    changes(previous, lines.with_item_at(agent, previous[agent])) < changes(previous, lines)
-  }
-
-  if agent < lines.size - 1 { one_change_fewer(previous, lines[..lines.size - 1], agent) }
 }
