@@ -1,9 +1,10 @@
 # Notes
 
 ## Open questions
-- Should a move be saved in a roster that has only been sorted, before she has pressed `r`? For now a
-  sort is an outside change like any other (rule 6). So that one move shows "Not saved", and `r`
-  drops it and any pin on its break, and names them. Her other pins and earlier moves are kept.
+- Should a move be saved in a roster that has only been sorted, before she has pressed `r`? For now
+  a sort is an outside change like any other, and rule 6 outranks rule 21. So such a move shows "Not
+  saved", and `r` drops it and any pin on its break, and names them. Her other pins and her earlier
+  moves are kept.
 
 ## Rules that must always hold
 1. An agent covers one line at a time, in a language they speak, and only while on shift and not
@@ -46,8 +47,8 @@
     never drops one without saying so.
 23. At the end, a roster that something else has changed is judged only by whether it has her moves,
     so long as it fits the needs on the screen or those now in the file.
-24. No agents trade the lines that they last answered, in a pair or in a ring of three, even across a
-    break.
+24. No agents trade the lines that they last answered, in a pair or in a ring of three, even across
+    a break.
 25. A file that's already exactly what a save would write counts as saved, whoever wrote it.
 
 ## Other rules

@@ -103,8 +103,8 @@ The roster has a row for each agent's `shift`, and one for each `meal`, `prayer`
 Press `r` after an edit. Until you do, a move isn't saved in a roster that has changed, unless the
 file is already exactly what the save would write.
 - **Sorting** the rows costs you no pin, undo or warning. The lanes follow the order of the shifts'
-  rows, and a save keeps the file's order. After any other change to the shifts or breaks, undo's
-  history goes, and your earlier moves aren't looked for again.
+  rows, and a save keeps the file's order. If a shift or a break is added, removed or given other
+  times, undo's history goes, and your earlier moves aren't looked for again.
 - **Pins** aren't saved, but `r` keeps one whenever the new day has a break of the same agent, kind
   and start. Otherwise it says so, as in "Dropped 1 pin: Mona's meal at 12:00.", naming up to six.
 - **Lost moves.** If a spreadsheet saves an older copy over your moves, `r` names them, and quitting
