@@ -1,123 +1,114 @@
 # Notes
 
-## Open questions
-- Should a move be saved in a roster that has only been sorted, before she has pressed `r`? For now
-  a sort is an outside change like any other, and rule 6 outranks rule 21. So such a move shows "Not
-  saved", and `r` drops it and any pin on its break, and names them. Her other pins and her earlier
-  moves are kept.
-
 ## Rules that must always hold
-1. An agent covers one line at a time, in a language they speak, and only while on shift and not
-   on a break.
+
+### Covering the lines
+1. An agent covers one line at a time, in a language they speak, and only while on shift and not on
+   a break.
 2. A shortage is shown only if no assignment of those available could fill it, and none is hidden.
-3. Moving a break never shortens it, and changes no other break.
-4. A break stays inside its owner's shift and clear of their other breaks. A protected break stays
-   inside the window that its owner asked for.
-5. A time that's offered can be taken, and leaves the shortage that the offer said.
-6. What's saved and printed is the day on the screen, and a save never overwrites somebody else's
-   changes.
-7. Everyone who's available is on a line. A needed line only goes unanswered if each of its
+3. Everyone who's available is on a line. A needed line only goes unanswered if each of its
    available speakers is alone on another needed line.
-8. A shift from a time to that same time never covers a line.
-9. Spaces in a name never make one agent into two.
-10. At `r` and at the end, she's told of a move just when the roster file lacks it. A lost move is
-    reported even if another agent, or another kind of break, has that time. An undo counts as a
-    move. Moves from before an `r` that cleared undo's history no longer do.
-11. A proposal that's taken leaves just the shortage that it said, which is less than before. The
-    proposed day, taken whole, keeps every break's length, and rules 4 and 12 to 15.
-12. A proposal never moves a pinned break. With `A`, it moves none from or to before the cursor.
-13. A proposal moves a break with no window by at most 90 minutes. If that's a meal or a rest, none
-    of it ends up in the shift's first or last hour.
-14. A meal or a rest that a proposal moves ends up an hour clear of the agent's other meals and
-    rests.
-15. A proposal never takes the last available speaker of a language from a quarter hour that needs
-    it. One bilingual agent may count as the last speaker of two languages, and the chart shows
-    what's left short.
-16. No retiming of one or two breaks within those rules would lower a proposal's shortage, or the
-    day's if there's no proposal. Putting any one break back would raise it or break a rule.
-17. A proposal is taken, saved and undone whole, or not at all. It changes nothing before Enter.
-18. A swap is made, saved and undone whole, or not at all.
-19. A swap moves no break but those two, and changes the day's shortage by just what it says. Each
-    takes the other's start, and keeps its own length, window and pin.
-20. A swap is refused just if the day that it would leave breaks rule 4. Shortages, pins and rules
-    13 to 15 don't stop it. Breaks are never made to fit, so one agent's back-to-back breaks can't
-    be swapped if the shorter is first.
-21. Sorting the roster's rows never costs her a pin, an undo or a warning.
-22. `r` keeps a pin whenever the day that it loads has a break of the same agent, kind and start. It
-    never drops one without saying so.
-23. At the end, a roster that something else has changed is judged only by whether it has her moves,
-    so long as it fits the needs on the screen or those now in the file.
-24. No agents trade the lines that they last answered, in a pair or in a ring of three, even across
-    a break.
-25. A file that's already exactly what a save would write counts as saved, whoever wrote it.
+4. No agents trade the lines that they last answered, in a pair or in a ring of three, even across a
+   break.
+5. A shift from a time to that same time never covers a line.
+6. Spaces in a name never make one agent into two.
+
+### Changing the day
+7. A break keeps its length wherever it's moved. It stays inside its owner's shift, clear of their
+   other breaks, and inside any window that they asked for.
+8. A move by hand changes no other break. A swap changes just its two: each takes the other's start,
+   and keeps its own window and pin.
+9. A swap is refused just if the day that it would leave breaks rule 7. Shortages, pins and rule 12
+   don't stop it.
+10. A time that's offered can be taken. An offer, a swap and a proposal each leave just the shortage
+    that they say, and a proposal's is less than before.
+11. A swap or a proposal is made, saved and undone whole, or not at all. A proposal changes nothing
+    before Enter.
+12. A proposed day, taken whole, keeps rule 7 and these:
+    - No pinned break is moved. With `A`, none is moved from or to before the cursor.
+    - A break with no window moves by at most 90 minutes. If that's a meal or a rest, none of it
+      ends up in the shift's first or last hour.
+    - A meal or a rest that's moved ends up an hour clear of the agent's other meals and rests.
+    - No quarter hour that needs a language loses its last available speaker of it.
+13. No retiming of one or two breaks within rule 12 would lower a proposal's shortage, or the day's
+    if there's no proposal. Putting any one break back would raise it or break a rule.
+
+### The files
+14. What's saved and printed is the day on the screen, and a save never overwrites somebody else's
+    changes. A file that's already exactly what a save would write counts as saved, whoever wrote
+    it.
+15. At `r` and at the end, she's told of a move just when the roster file lacks it, even if another
+    agent, or another kind of break, has that time. An undo counts as a move, and moves from before
+    an `r` that cleared undo's history no longer do. At the end, a roster that something else has
+    changed is judged by this alone, even if the screen says "Not saved", so long as it fits the
+    needs on the screen or those now in the file.
+16. Sorting the roster's rows never costs her a pin, an undo or a warning, with one exception, which
+    follows from rule 14. A move made after the sort and before `r` isn't saved, and `r` drops it
+    and its pin and names them.
+17. `r` keeps a pin whenever the day that it loads has a break of the same agent, kind and start,
+    even with another length or window. It never drops one without saying so.
 
 ## Other rules
-- The shortage that's shown is the least total possible. When two lines both want the last bilingual
-  agent, the line that has the smaller share of its need gets them.
-- All times are on quarter hours. One such as 12:10 is refused, and never rounded.
+
+### Lines and shortages
+- When two lines both want the last bilingual agent, the one that has the smaller share of its need
+  gets them. In a tie, Arabic comes before English, and English before French.
+- An agent stays on the line that they last answered, even if it has enough, until a short line
+  wants them. So a move can change lines later in the day.
+
+### Moves, pins and swaps
 - Coaching takes an agent off the lines, and moves as any break does.
-- An available agent is put on a line even if it has enough. An agent stays on the line that
-  they last answered until a short line wants them, so a move can change lines later in the day.
-- When two lines have an equal claim to an agent, Arabic comes before English, and English before
-  French.
-- Shortages are added up in agent-minutes, so one agent missing for a quarter hour is 15.
 - The offers are the six best for coverage, nearest first among equals, even if they're worse than
   the present time. A meal is offered any hour of the shift, unless it's given a window.
 - `<` and `>` hop over the agent's other breaks.
 - `n` goes to the topmost break whose owner could help, even if that break has no other time.
-- Text wraps on a narrow screen. On a short one, the offers and the details are cut before a message
-  is, and the digits still work.
-- An agent has one shift, within the needs' hours, since no need is assumed to be 0. A night shift
-  wants needs that run past midnight.
-- A window may reach outside the needs' hours, and one that opens before the day is shown as opening
-  with it.
-- A window of up to 12 hours is taken as written. A longer one that reaches outside the needs' hours
-  is refused as backward if it passes midnight, or if it leaves the shift and comes round into it
-  again. On a night's needs, the message says to give just the part of it in the shift. A window
-  whose two times are the same is refused too, though 00:00 to 24:00 is a whole day on any shift.
-- If a window is at both ends of a long shift, as 23:00 to 00:30 is of 00:00 to 24:00, its break
-  stays at the end where the roster has it.
-- Names are compared in the same way at `r` and at the end as within the roster, so a change of case
-  or spaces loses no move, no pin and no undo history. A mistake in a row has that row's spelling.
-- A file with a mistake is refused whole, with the row of the first one. At the start, that exits
-  with 1, and at `r` it leaves the day as it was. Where a file stops being CSV, the line is given
-  and nothing below it is read, so a break above it isn't checked against a shift below it.
-- A save that fails is shown, and tried again every 5 seconds. If it still fails at the end, the
-  roster with its moves is printed, and the exit code is 1, unless a signal stopped the program.
-  A control character in it is printed as `?`.
-- The same happens at the end if a break that was moved isn't at that time in the roster file any
-  more, or if there were moves and the file fits neither set of needs (rule 23). Its mistake is
-  given against the needs in the file, if those load. The file is left as it is.
-- If a colleague's change stopped a save, but their roster has all of her moves, the screen says
-  "Not saved" until `r`, and `q` says nothing.
-- If something else has changed the roster, `r` takes that version, and says which of the moves it
-  lacks, naming up to six. It doesn't make them again, since the file's times may be a colleague's
-  decision. The undo history goes too, and earlier moves aren't looked for again, unless the shifts
-  and breaks are still those on the screen, in any order. If they're those of her last save, the
-  history goes back to what it was then.
-- A pin is kept at `r` even if its break's length or window has changed. Dropped pins are named
-  after any lost moves, and don't come back if their breaks do.
-- At `r`, the cursor keeps its place in the chart, so after a sort it may be on another agent. If
-  the new needs start on the other side of midnight, it doesn't keep its time.
-- A proposal's rules are measured from the day as it is when she asks. So asking again after taking
-  one may move a break by another 90 minutes.
-- Among times that leave the same shortage, a proposal tends to take the nearest, but it promises
-  only rule 16.
-- With `A`, the figures are still the whole day's, including the one for a day with no breaks.
-- If there's no proposal, the figure for a day with no breaks is part of the message, and goes at
-  the next key.
-- A proposal is shown in place of the chart. Only Enter, Esc, `q` and the keys that scroll it work
-  there. An earlier save that failed is still shown, and tried again.
-- Taking or undoing a proposal, or making or undoing a swap, leaves the cursor where it is.
 - A pin stays with its break when that's moved by hand. Pinning isn't a move, so `u` doesn't undo
   it, and `u` puts back a break that's been pinned since it moved.
-- A swap that's refused says which break wouldn't fit and why, naming the marked one if neither
-  would. The mark stays, so that she can choose another.
+- Taking or undoing a proposal, or making or undoing a swap, leaves the cursor where it is.
+- A swap that's refused names the marked break if neither would fit.
 - A command drops the mark even if it then has nothing to do, as `u` may not. A key that isn't a
   command keeps it, and so does a save that's tried again. Other messages appear below the question.
 - Two breaks that start together can be swapped. Nothing changes, but it takes its turn at `u`.
-- If an agent's two breaks of one kind and length are swapped, an older copy of the roster still has
-  such a break at both times, so neither move is called lost, even if the swap wasn't saved over
-  that copy. `r` takes it as the same day with two rows exchanged.
+
+### Proposals
+- A proposal's rules are measured from the day as it is when she asks. So asking again after taking
+  one may move a break by another 90 minutes.
+- Among times that leave the same shortage, a proposal tends to take the nearest.
+- The figures are the whole day's, even with `A`. If there's no proposal, the figure for a day with
+  no breaks is part of the message, and goes at the next key.
+- A proposal is shown in place of the chart. Only Enter, Esc, `q` and the keys that scroll it work
+  there. An earlier save that failed is still shown, and tried again.
+
+### The screen
+- Text wraps on a narrow screen. On a short one, the offers and the details are cut before a message
+  is, and the digits still work.
+- A name that's wider than 16 columns is cut in its lane's label, and nowhere else.
 - Anything that runs from midnight to midnight reads 00:00-24:00. Any other midnight reads 00:00, as
-  in 16:00-00:00. A window of 00:00 to 24:00 is all of the needs' hours, and is shown as those.
+  in 16:00-00:00.
+
+### Reading the files
+- A time that isn't on a quarter hour, such as 12:10, is refused, and never rounded.
+- A file with a mistake is refused whole, with the row of the first one and that row's spelling of
+  the name. At the start, that exits with 1, and at `r` it leaves the day as it was. Where a file
+  stops being CSV, the line is given and nothing below it is read, so a break above it isn't checked
+  against a shift below it.
+- A window may reach outside the needs' hours. One that opens before the day is shown as opening
+  with it, and 00:00 to 24:00 is all of the needs' hours, on any shift. One of over 12 hours that
+  reaches outside them is refused as backward if it passes midnight, or if it leaves the shift and
+  comes round into it again. On a night's needs, the message says to give just the part of it in the
+  shift. One whose two times are the same is refused too. If a window is at both ends of a long
+  shift, as 23:00 to 00:30 is of 00:00 to 24:00, its break stays at the end where the roster has it.
+
+### Saving, loading again and quitting
+- If something else has changed the roster, `r` takes that version, and doesn't make her lost moves
+  again, since the file's times may be a colleague's decision. It names up to six of them, and then
+  any dropped pins, which don't come back if their breaks do. The cursor keeps its place in the
+  chart, so after a sort it may be on another agent.
+- Undo's history survives `r` if the shifts and breaks are still those on the screen, in any order,
+  whatever the case and spaces of the names. If they're those of her last save, it goes back to what
+  it was then. An agent's two breaks of one kind and length that have exchanged times count as the
+  same day.
+- At the end, the roster with her moves is printed if a save still fails, if the file lacks a move,
+  or if she made moves and the file fits neither set of needs. Its mistake is then given against the
+  needs in the file, if those load. The file is left as it is, a control character is printed as
+  `?`, and the exit code is 1, unless a signal stopped the program.

@@ -46,8 +46,11 @@ covered, and `+` means some to spare.
 | `r` | Load both files again |
 | `?`, `q` | Help, quit |
 
-Each move is saved in the roster at once. Only that break's `from` and `to` cells change. `p` prints
-the day on the screen, even if the files have changed since, so press `r` first if they may have.
+Shortages are added up in agent-minutes, so one agent missing for a quarter hour is 15.
+
+Each move is saved in the roster at once. Only that break's `from` and `to` cells change. A save
+that fails is shown, and tried again every 5 seconds. `p` prints the day on the screen, even if the
+files have changed since, so press `r` first if they may have.
 
 ## Swaps
 Press `s` on one break, select another, and press `s` again. They may be of any kinds, and may be
@@ -102,9 +105,11 @@ The roster has a row for each agent's `shift`, and one for each `meal`, `prayer`
 ### Editing them while the program is open
 Press `r` after an edit. Until you do, a move isn't saved in a roster that has changed, unless the
 file is already exactly what the save would write.
-- **Sorting** the rows costs you no pin, undo or warning. The lanes follow the order of the shifts'
-  rows, and a save keeps the file's order. If a shift or a break is added, removed or given other
-  times, undo's history goes, and your earlier moves aren't looked for again.
+- **Sorting** the rows costs you no pin, undo or warning, so long as you press `r` next. A move made
+  after a sort and before `r` isn't saved, and `r` drops it and its pin and names them. The lanes
+  follow the order of the shifts' rows, and a save keeps the file's order.
+- **Other edits.** If a shift or a break is added, removed or given other times, undo's history
+  goes, and your earlier moves aren't looked for again.
 - **Pins** aren't saved, but `r` keeps one whenever the new day has a break of the same agent, kind
   and start. Otherwise it says so, as in "Dropped 1 pin: Mona's meal at 12:00.", naming up to six.
 - **Lost moves.** If a spreadsheet saves an older copy over your moves, `r` names them, and quitting
