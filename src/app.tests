@@ -1,12 +1,7 @@
 import ./agent { Kind }
 import ./office { Person, Spacing }
 
-fn plan_of(rows: Str) -> Plan {
-  office.plan_from(
-    "agent,activity,from,to,languages,window_from,window_to\n{rows}",
-    office.needs_csv,
-  )
-}
+fn plan_of(rows: Str) -> Plan { office.plan_from(office.roster_of([rows]), office.needs_csv) }
 
 fn with_meal(name: Str, times: Str) -> Plan {
   plan_of("{name},shift,12:00,14:00,Arabic,,\n{name},meal,{times},,,")

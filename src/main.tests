@@ -5,7 +5,9 @@ import server/scenarios {
   start_command, wait, write_file,
 }
 import ./clock
-import ./office { needs_csv, pair_needs, pair_roster, roster_csv, trio_needs, trio_roster }
+import ./office {
+  needs_csv, pair_needs, pair_roster, roster_csv, roster_of, steady_needs, trio_needs, trio_roster,
+}
 
 fn in_office(story: fn()) {
   scenarios.run(
@@ -353,17 +355,6 @@ test "p doesn't write over a file that was loaded" with scenarios {
   })
 }
 
-fn roster_of(rows: [Str]) -> Text {
-  "agent,activity,from,to,languages,window_from,window_to\n{rows.join("\n")}\n"
-}
-
-// Writes needs that are the same in each quarter hour.
-fn write_needs(from_hour: Int, to_hour: Int, need: Str = "1,0,0") {
-  var text = "time,arabic,english,french\n"
-  for quarter in from_hour * 4..to_hour * 4 { text.add("{clock.label(quarter)},{need}\n") }
-  write_file("needs.csv", text)
-}
-
 fn print_day(rows: [Str]) -> CommandResult {
   write_file("roster.csv", roster_of(rows))
   run_command("--print roster.csv needs.csv")
@@ -389,14 +380,14 @@ test "a day off that's written as a shift is refused" with scenarios {
     (6, 30, "06:00,06:00"),
   )
   in_office(() => {
-    write_needs(from_hour, to_hour)
+    write_file("needs.csv", steady_needs(from_hour, to_hour))
     expect print_day([mona_by_day, "Karim,shift,{times},Arabic,,"]) == refused(day_off)
   })
 }
 
 test "at r, a day off hides no shortage, and 00:00 to 24:00 is a whole day" with scenarios {
   in_office(() => {
-    write_needs(0, 24)
+    write_file("needs.csv", steady_needs(0, 24))
     write_file("roster.csv", roster_of([mona_by_day]))
     app = start_command("roster.csv needs.csv", has_terminal: true)
     press(app, "", "Short by 960 agent-minutes")
@@ -415,7 +406,7 @@ test "at r, a day off hides no shortage, and 00:00 to 24:00 is a whole day" with
 
 test "a break from a time to the same time is refused, with no word of a day off" with scenarios {
   in_office(() => {
-    write_needs(0, 24)
+    write_file("needs.csv", steady_needs(0, 24))
     expect print_day(["Karim,shift,00:00,24:00,Arabic,,", "Karim,meal,00:00,00:00,,,"])
       == refused("row 3: from and to are the same time")
   })
@@ -423,7 +414,7 @@ test "a break from a time to the same time is refused, with no word of a day off
 
 test "a name that's written with and without a space doesn't cover two lines" with scenarios {
   in_office(() => {
-    write_needs(12, 14, need: "1,1,0")
+    write_file("needs.csv", steady_needs(12, 14, need: "1,1,0"))
     shift = "shift,12:00,14:00,Arabic English,,"
     expect print_day(["Abdel Rahman,{shift}", "AbdelRahman,{shift}"])
       == refused("row 3: AbdelRahman already has a shift")
@@ -438,7 +429,7 @@ test "a name that's written with and without a space doesn't cover two lines" wi
 
 test "a break under the other spelling is his, and is saved as it was spelled" with scenarios {
   in_office(() => {
-    write_needs(12, 14)
+    write_file("needs.csv", steady_needs(12, 14))
     shift = "Abdel Rahman,shift,12:00,14:00,Arabic,,"
     expect print_day(["Abdelrahman,meal,12:00,12:30,,,", shift]) == CommandResult {
       stdout: """
@@ -467,7 +458,7 @@ const mona_adel: [Str] = ["Mona Adel,shift,12:00,14:00,Arabic,,", "Mona Adel,mea
 
 // She moves Mona Adel's meal to 12:15, and then `theirs` is saved over the roster.
 fn move_and_replace(ours: Str, theirs: Str) -> HostProcess {
-  write_needs(12, 14)
+  write_file("needs.csv", steady_needs(12, 14))
   write_file("roster.csv", ours)
   app = open_lanes()
   press(app, ">", "Moved Mona Adel's meal to 12:15")
@@ -1007,13 +998,13 @@ test "whatever is edited, a pin stays on the same agent, kind and start, or r na
   theirs = with_row_edits(drawn.roster_csv(), edits)
   hour = day.hours().start / 4
   in_office(() => {
-    write_needs(hour, hour + 4)
+    write_file("needs.csv", steady_needs(hour, hour + 4))
     write_file("roster.csv", drawn.roster_csv())
     app = start_command("roster.csv needs.csv", has_terminal: true)
     press(app, tabs.map(count => "\t".repeat(count) + "x").join(""), "Break lanes")
     pinned = pinned_breaks(app, day.agents.sum(owner => owner.breaks.size))
 
-    if starts_earlier { write_needs(hour + 12, hour + 28) }
+    if starts_earlier { write_file("needs.csv", steady_needs(hour + 12, hour + 28)) }
     load_roster(app, theirs, "")
     said = screen_words(app)
     still_pinned = pinned_breaks(app, theirs.lines().size - 1 - theirs.count(",shift,"))
@@ -1084,7 +1075,7 @@ test "a roster that fits the needs on the screen or on file is judged just by he
     write_file("roster.csv", theirs)
     if not is_saved { press(app, "\t>", "Not saved") }
     match on_file.split('-').filter_map(hour => hour.to_int()) {
-      [from, to] => write_needs(from, to)
+      [from, to] => write_file("needs.csv", steady_needs(from, to))
       _ if on_file == "gone" => remove_file("needs.csv")
       else => write_file("needs.csv", "time\n")
     }
@@ -1160,7 +1151,7 @@ test "so is a move that somebody else made first, and the next is saved as usual
 
 test "midnight to midnight reads 00:00-24:00, and other midnights read 00:00" with scenarios {
   in_office(() => {
-    write_needs(0, 24)
+    write_file("needs.csv", steady_needs(0, 24))
     printed = print_day(["Mona,shift,00:00,24:00,Arabic,,", "Omar,shift,16:00,24:00,Arabic,,"])
     expect printed.stdout == """
       Break lanes for 00:00-24:00
@@ -1202,7 +1193,7 @@ test "an undo counts as one of her moves" with scenarios {
 
 test "names that differ by a hamza are two agents" with scenarios {
   in_office(() => {
-    write_needs(12, 14, need: "2,0,0")
+    write_file("needs.csv", steady_needs(12, 14, need: "2,0,0"))
     shift = "shift,12:00,14:00,Arabic,,"
     expect print_day(["أحمد,{shift}", "احمد,{shift}"]).stdout.contains("Every line is covered")
   })

@@ -38,15 +38,15 @@ test "the offers are just the moves that succeed, and each does what it says" (d
 test "that holds on a day of 24 hours too, whenever it starts" {
   opens = each(0, 25, 95)
   at = [3, 5, 40, 90, 93, 94, 96, 98].map(after => clock.label(opens + after))
-  var needs = "time,arabic,english,french\n"
-  for after in 0..96 {
-    needs.add("{clock.label(opens + after)},{after % 3},{after % 2},{after % 5 / 3}\n")
-  }
+  needs = office.needs_of(opens, opens + 96, quarter => {
+    after = quarter - opens
+    "{after % 3},{after % 2},{after % 5 / 3}"
+  })
 
   hours = Span { start: opens, end: opens + 96 }
   (_, times) = office.longest_shift(hours, including: each(hours.start, hours.end - 1))
   roster = """
-    agent,activity,from,to,languages,window_from,window_to
+    {office.roster_heading}
     Mona,shift,{times},Arabic French,,
     Mona,meal,{at[0]},{at[1]},,,
     Mona,prayer,{at[4]},{at[5]},,{at[3]},{at[7]}

@@ -1,5 +1,4 @@
-// A small office for the tests. Mona's meal leaves it an agent short, though she could take it at
-// 13:15, when Arabic is quiet enough for Karim to cover for her.
+// The rosters, needs and days that the tests share.
 import ./agent { Agent, Break, Kind }
 import ./clock { Span, TimeOfDay }
 import ./language { Language, Languages, Need }
@@ -7,6 +6,23 @@ import ./needs { Needs }
 import ./plan { Plan }
 import ./roster
 
+pub const roster_heading = "agent,activity,from,to,languages,window_from,window_to"
+
+pub fn roster_of(rows: [Str]) -> Text { "{roster_heading}\n{rows.join("\n")}\n" }
+
+// `need` gives a quarter hour's Arabic, English and French, as in "2,1,0".
+pub fn needs_of(from: Int, to: Int, need: fn(Int) -> Text) -> Text {
+  var text = "time,arabic,english,french\n"
+  for quarter in from..to { text.add("{clock.label(quarter)},{need(quarter)}\n") }
+  text
+}
+
+pub fn steady_needs(from_hour: Int, to_hour: Int, need: Str = "1,0,0") -> Text {
+  needs_of(4 * from_hour, 4 * to_hour, _ => need)
+}
+
+// A small office. Mona's meal leaves it an agent short, though she could take it at 13:15, when
+// Arabic is quiet enough for Karim to cover for her.
 pub const needs_csv = """
   time,arabic,english,french
   12:00,2,1,1
@@ -21,7 +37,7 @@ pub const needs_csv = """
   """
 
 pub const roster_csv = """
-  agent,activity,from,to,languages,window_from,window_to,note
+  {roster_heading},note
   Mona,shift,12:00,14:00,English French,,,
   Mona,meal,12:15,12:45,,,,"soup, again"
   Karim,shift,12:00,14:00,Arabic French,,,
@@ -89,7 +105,7 @@ pub fn SmallDay.plan(self) -> Plan {
 
 // The same day as a roster file, in which someone who was drawn with no language speaks Arabic.
 pub fn SmallDay.roster_csv(self) -> Text {
-  var text = "agent,activity,from,to,languages,window_from,window_to\n"
+  var text = "{roster_heading}\n"
   for owner in @plan().agents {
     spoken = Language.all.filter(line => owner.speaks.at(line)).map(line => line.title).join(" ")
     text.add(
@@ -151,27 +167,22 @@ pub fn Person.spelled(self, spacing: Spacing) -> Text {
 
 // Mona and Omar work from 08:00 to 16:00 on Arabic, and have these breaks.
 pub fn pair_roster(breaks: [Str]) -> Text {
-  "agent,activity,from,to,languages,window_from,window_to\n"
-    + "Mona,shift,08:00,16:00,Arabic,,\nOmar,shift,08:00,16:00,Arabic,,\n{breaks.join("\n")}\n"
+  roster_of(["Mona,shift,08:00,16:00,Arabic,,", "Omar,shift,08:00,16:00,Arabic,,"] + breaks)
 }
 
 // Both are needed, except in the quiet stretches, which are written as in "13:30-14:00".
 pub fn pair_needs(quiet: [Str]) -> Text {
-  var text = "time,arabic,english,french\n"
-  for quarter in 32..64 {
+  needs_of(32, 64, quarter => {
     time = clock.label(quarter)
-    is_quiet = quiet.any(stretch => stretch[..5] <= time[..] < stretch[6..])
-    text.add("{time},{if is_quiet { 1 } else { 2 }},0,0\n")
-  }
-
-  text
+    if quiet.any(stretch => stretch[..5] <= time[..] < stretch[6..]) { "1,0,0" } else { "2,0,0" }
+  })
 }
 
 // Mona, Omar and Sara work from 08:00 to 16:00 on Arabic, and Mona speaks French too. Each meal is
 // written as in "12:00,12:30".
 pub fn trio_roster(monas_meal: Str = "12:00,12:30", omars_meal: Str = "13:00,13:30") -> Text {
   """
-    agent,activity,from,to,languages,window_from,window_to
+    {roster_heading}
     Mona,shift,08:00,16:00,Arabic French,,
     Mona,meal,{monas_meal},,,
     Omar,shift,08:00,16:00,Arabic,,
@@ -182,6 +193,5 @@ pub fn trio_roster(monas_meal: Str = "12:00,12:30", omars_meal: Str = "13:00,13:
 }
 
 // One is needed on Arabic all day, and one on French from 12:00 to 12:30.
-pub const trio_needs = pair_needs(["08:00-16:00"])
-  .replace("12:00,1,0,0", "12:00,1,0,1")
-  .replace("12:15,1,0,0", "12:15,1,0,1")
+pub const trio_needs =
+  needs_of(32, 64, quarter => if quarter is 48 | 49 { "1,0,1" } else { "1,0,0" })

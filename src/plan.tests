@@ -36,8 +36,7 @@ test "a move that's refused changes nothing" {
 
 test "an agent goes back to their line after a break" {
   plan = office.plan_from(
-    "agent,activity,from,to,languages,window_from,window_to\n"
-      + "Mona,shift,12:00,12:45,Arabic French,,\nMona,rest,12:15,12:30,,,",
+    office.roster_of(["Mona,shift,12:00,12:45,Arabic French,,", "Mona,rest,12:15,12:30,,,"]),
     "time,arabic,english,french\n12:00,0,0,1\n12:15,0,0,0\n12:30,0,0,0",
   )
   expect plan.lanes() == ["FrF"]
@@ -52,7 +51,7 @@ test "a move leaves the agent's languages and other breaks alone" {
 
 test "the day's shortage counts its first and last quarter hours, and the largest needs" {
   plan = office.plan_from(
-    "agent,activity,from,to,languages,window_from,window_to\nMona,shift,00:00,00:15,Arabic,,",
+    office.roster_of(["Mona,shift,00:00,00:15,Arabic,,"]),
     "time,arabic,english,french\n23:45,1,0,0\n00:00,1,0,0\n00:15,0,4294967295,4294967295",
   )
   expect plan.total_shortage() == 1 + 2 * 4294967295

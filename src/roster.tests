@@ -1,7 +1,7 @@
 import ./clock { TimeOfDay }
 import ./office { Person, Spacing }
 
-const heading = "agent,activity,from,to,languages,window_from,window_to\n"
+const heading = "{office.roster_heading}\n"
 const shift = "Mona,shift,09:00,17:00,Arabic French,,\n"
 const day = Span { start: 32, end: 80 }  // 08:00-20:00
 

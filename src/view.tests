@@ -1,7 +1,7 @@
 // A Session runs the view with no terminal.
 import random
 import ./model
-import ./office { pair_needs, pair_roster, small_plan }
+import ./office { needs_of, pair_needs, pair_roster, roster_heading, small_plan }
 import ./plan { BreakId, Plan }
 import ./proposal_rules { Scope }
 import ./roster as roster_file
@@ -27,13 +27,9 @@ fn screen_after(keys: Str) -> Text {
 
 // Thirty agents with no breaks, and a whole day that's short of 12 French speakers at its end.
 fn large_app() -> App {
-  var roster = "agent,activity,from,to,languages,window_from,window_to\n"
+  var roster = "{roster_heading}\n"
   for number in 1..=30 { roster.add("Agent {number},shift,00:00,08:00,Arabic,,\n") }
-  var needs = "time,arabic,english,french\n"
-  for quarter in 0..96 {
-    needs.add("{clock.label(quarter)},0,0,{if quarter == 95 { 12 } else { 0 }}\n")
-  }
-
+  needs = needs_of(0, 96, quarter => if quarter == 95 { "0,0,12" } else { "0,0,0" })
   App.new(office.plan_from(roster, needs))
 }
 
@@ -79,7 +75,7 @@ test "a large team and a long day scroll to the cursor" {
 }
 
 test "an ordinary screen shows every line's figures when they have two digits" {
-  var roster = "agent,activity,from,to,languages,window_from,window_to\n"
+  var roster = "{roster_heading}\n"
   for number in 0..33 {
     roster.add("Agent {number},shift,12:00,12:15,{Language.all[number % 3].title},,\n")
   }
@@ -105,17 +101,13 @@ test "a narrow screen says all that a wide one does, whatever the names and the 
   more_names: office.Start,
 ) {
   name = "Mona{" Abdel Rahman".repeat(more_names)}"
-  var roster = "agent,activity,from,to,languages,window_from,window_to\n"
+  var roster = "{roster_heading}\n"
     + "{name},shift,12:00,14:00,Arabic French,,\n{name},prayer,12:00,12:15,,12:00,14:00\n"
   for number in 0..40 {
     roster.add("Agent {number},shift,12:00,14:00,{Language.all[number % 3].title},,\n")
   }
 
-  var needs = "time,arabic,english,french\n"
-  for quarter in 48..56 {
-    needs.add("{clock.label(quarter)},{need.0},{need.1},{need.2}\n")
-  }
-
+  needs = office.steady_needs(12, 14, "{need.0},{need.1},{need.2}")
   var app = App.new(office.plan_from(roster, needs))
   narrow = words_around_chart(type_keys(edit app, "", (columns, 36)))
   expect narrow == words_around_chart(type_keys(edit app, "", (300, 36)))
@@ -299,7 +291,7 @@ test "whatever hours the needs are given, the same roster's moves can be undone"
   var app = App.new(Plan.new(drawn.plan().needs, roster_file.parse(text, hours).agents))
   for choice in choices { _ = type_keys(edit app, keys[choice % keys.size]) }
 
-  wider = idle_needs(hours.start + 96 - earlier % 80, hours.end + 96 + later)
+  wider = needs_of(hours.start + 96 - earlier % 80, hours.end + 96 + later, _ => "0,0,0")
   _ = app.replace_plan(
     office.plan_from(roster_file.parse(text, hours).text_with(app.plan.agents), wider)
   )
@@ -347,12 +339,6 @@ test "with the rows in any order, her pins, undos and lost moves are as if she h
     sorted.undo()
     unsorted.undo()
   }
-}
-
-fn idle_needs(from: Int, to: Int) -> Text {
-  var text = "time,arabic,english,french\n"
-  for quarter in from..to { text.add("{clock.label(quarter)},0,0,0\n") }
-  text
 }
 
 test "they can't once a shift, a break or a window has changed, since they might not fit" {
@@ -529,7 +515,7 @@ test "A moves a break that starts at the cursor, and not one that's under way" {
 }
 
 test "a long proposal scrolls to every move, on an ordinary screen" {
-  var roster = "agent,activity,from,to,languages,window_from,window_to\n"
+  var roster = "{roster_heading}\n"
   for number in 0..60 {
     roster.add("Agent {number},shift,12:00,12:30,Arabic,,\nAgent {number},prayer,12:00,12:15,,,\n")
   }
