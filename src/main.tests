@@ -5,6 +5,7 @@ import server/scenarios {
   start_command, wait, write_file,
 }
 import ./clock
+import ./needs as needs_file
 import ./office {
   needs_csv, pair_needs, pair_roster, roster_csv, roster_of, steady_needs, trio_needs, trio_roster,
 }
@@ -30,10 +31,26 @@ fn press(app: HostProcess, keys: Str, expected: Str) {
   expect becomes_true(1s, () => screen(app).contains(expected))
 }
 
-fn open_lanes() -> HostProcess {
+// Starts the program on the files as they are, and waits for its title.
+fn start_lanes() -> HostProcess {
+  hours = needs_file.parse(read_file("needs.csv") else panic("there are no needs")).hours
   app = start_command("roster.csv needs.csv", has_terminal: true)
-  press(app, "", "12:00-14:00")
+  press(app, "", "Break lanes  {hours.text()}")
   app
+}
+
+fn open_lanes(roster: Str = roster_csv, needs: Str = needs_csv) -> HostProcess {
+  write_file("roster.csv", roster)
+  write_file("needs.csv", needs)
+  start_lanes()
+}
+
+fn fill_disk() { main_host().edit_disk(disk => disk.free_bytes = 0) }
+
+fn free_disk() { main_host().edit_disk(disk => disk.free_bytes = 1_000_000) }
+
+fn wait_until_saved(app: HostProcess) {
+  expect becomes_true(6s, () => not screen(app).contains("Not saved"))
 }
 
 test "q quits, and Ctrl-C isn't a success" with scenarios {
@@ -89,7 +106,7 @@ test "each move is saved at once, and so is an undo" with scenarios {
 
     press(app, "2", "Mona: meal 13:30-14:00")
     app.signal(:kill)
-    press(open_lanes(), "\t", "Mona: meal 13:30-14:00")
+    press(start_lanes(), "\t", "Mona: meal 13:30-14:00")
   })
 }
 
@@ -99,9 +116,8 @@ test "a change made elsewhere isn't overwritten, and the moves are printed inste
     theirs = roster_csv + "Sara,rest,13:00,13:15,,,,\n"
     write_file("roster.csv", theirs)
     press(app, "\t1", "Not saved: something else has changed roster.csv. Press r")
-    app.type_text("q")
-    expect app.wait_for_exit(1s) == 1 and read_file("roster.csv") == theirs
-    expect app.terminal_output().contains("Mona,meal,13:15,13:45")
+    expect read_file("roster.csv") == theirs
+    expect_warning_at_exit(app, roster_with_meal("13:15,13:45"), "it wasn't saved")
   })
 }
 
@@ -109,10 +125,8 @@ test "moves that a spreadsheet's older copy has replaced aren't lost in silence"
   in_office(() => {
     app = open_lanes()
     press(app, "\t1", "Every line is covered")
-    write_file("roster.csv", roster_csv)
-    app.type_text("q")
-    expect app.wait_for_exit(1s) == 1 and read_file("roster.csv") == roster_csv
-    expect app.terminal_output().contains("Mona,meal,13:15,13:45")
+    expect read_file("roster.csv") == roster_with_meal("13:15,13:45")
+    expect_lost_moves(app, roster_csv, ["Mona's meal at 13:15"])
   })
 }
 
@@ -178,8 +192,7 @@ test "moves are printed if the roster can no longer be read, unless there are no
 
 test "a note can't wipe the printed moves off the terminal" with scenarios {
   in_office(() => {
-    write_file("roster.csv", roster_csv.replace("English,,,", "English,,,\x1b[2J"))
-    app = open_lanes()
+    app = open_lanes(roster_csv.replace("English,,,", "English,,,\x1b[2J"))
     write_file("roster.csv", roster_csv)
     press(app, "\t1", "Not saved")
     app.type_text("q")
@@ -191,8 +204,7 @@ test "the printed roster keeps its text, and has nothing that a terminal acts on
   code = each(0..0xa0)
   if code is 9 | 10 | 0x20..=0x7e { return }
   in_office(() => {
-    write_file("roster.csv", roster_csv.replace("soup", "\u{200f}شوربة\t<{Char(u8(code))}>"))
-    app = open_lanes()
+    app = open_lanes(roster_csv.replace("soup", "\u{200f}شوربة\t<{Char(u8(code))}>"))
     write_file("roster.csv", roster_csv)
     app.type_text("\t1q")
     expect app.wait_for_exit(1s) == 1
@@ -202,7 +214,7 @@ test "the printed roster keeps its text, and has nothing that a terminal acts on
 
 test "of two leaders who move a break at once, one is saved and the other is told" with scenarios {
   in_office(() => {
-    (first, second) = (open_lanes(), open_lanes())
+    (first, second) = (start_lanes(), start_lanes())
     simulate(only: [], () => {
       first.type_text("\t1")
       second.type_text("\t2")
@@ -224,12 +236,12 @@ test "of two leaders who move a break at once, one is saved and the other is tol
 test "a save that finds the disk full is tried again" with scenarios {
   in_office(() => {
     app = open_lanes()
-    main_host().edit_disk(disk => disk.free_bytes = 0)
+    fill_disk()
     press(app, "\t1", "Not saved")
     expect read_file("roster.csv") == roster_csv
 
-    main_host().edit_disk(disk => disk.free_bytes = 1_000_000)
-    expect becomes_true(6s, () => not screen(app).contains("Not saved"))
+    free_disk()
+    wait_until_saved(app)
     expect read_file("roster.csv") == roster_with_meal("13:15,13:45")
   })
 }
@@ -238,9 +250,9 @@ test "moves that aren't saved are saved or printed, however the program is stopp
   (has_room_again, ending) = (each(false, true), each("q", "Ctrl-C", "SIGTERM"))
   in_office(() => {
     app = open_lanes()
-    main_host().edit_disk(disk => disk.free_bytes = 0)
+    fill_disk()
     press(app, "\t1", "Not saved")
-    if has_room_again { main_host().edit_disk(disk => disk.free_bytes = 1_000_000) }
+    if has_room_again { free_disk() }
     match ending {
       "q" => app.type_text("q")
       "Ctrl-C" => app.type_text("\x03")
@@ -263,9 +275,9 @@ test "moves that aren't saved are saved or printed, however the program is stopp
 test "a save that's tried again doesn't overwrite a change made meanwhile" with scenarios {
   in_office(() => {
     app = open_lanes()
-    main_host().edit_disk(disk => disk.free_bytes = 0)
+    fill_disk()
     press(app, "\t1", "Not saved")
-    main_host().edit_disk(disk => disk.free_bytes = 1_000_000)
+    free_disk()
     theirs = roster_csv + "Sara,rest,13:00,13:15,,,,\n"
     write_file("roster.csv", theirs)
     expect becomes_true(6s, () => screen(app).contains("something else has changed"))
@@ -287,8 +299,7 @@ test "r loads new needs, and moves can still be undone" with scenarios {
 test "moves can still be undone when the new needs start earlier" with scenarios {
   in_office(() => {
     roster = roster_csv.replace("12:45,13:30", "11:30,13:30")
-    write_file("roster.csv", roster)
-    app = open_lanes()
+    app = open_lanes(roster)
     press(app, "\t1", "Every line is covered")
     write_file("needs.csv", needs_csv.replace("12:00,", "11:45,0,0,0\n12:00,"))
     press(app, "r", "11:45-14:00")
@@ -313,12 +324,12 @@ test "r takes somebody else's roster, and later moves are saved in it" with scen
 test "r loses nothing if a file has a mistake, or the disk is full" with scenarios {
   in_office(() => {
     app = open_lanes()
-    main_host().edit_disk(disk => disk.free_bytes = 0)
+    fill_disk()
     press(app, "\t1", "Not saved")
     press(app, "r", "Loaded")
     expect screen(app).contains("Not saved") and screen(app).contains("Mona: meal 13:15-13:45")
 
-    main_host().edit_disk(disk => disk.free_bytes = 1_000_000)
+    free_disk()
     write_file("needs.csv", "time\n")
     press(app, "r", "Not loaded: needs.csv: there's no arabic column")
     app.type_text("q")
@@ -341,7 +352,7 @@ test "p writes the day on the screen, and --print gives the same from the saved 
 test "p says so if the sheet can't be written" with scenarios {
   in_office(() => {
     app = open_lanes()
-    main_host().edit_disk(disk => disk.free_bytes = 0)
+    fill_disk()
     press(app, "p", "Not printed")
     expect read_file("day-sheet.txt") is none
   })
@@ -387,9 +398,7 @@ test "a day off that's written as a shift is refused" with scenarios {
 
 test "at r, a day off hides no shortage, and 00:00 to 24:00 is a whole day" with scenarios {
   in_office(() => {
-    write_file("needs.csv", steady_needs(0, 24))
-    write_file("roster.csv", roster_of([mona_by_day]))
-    app = start_command("roster.csv needs.csv", has_terminal: true)
+    app = open_lanes(roster_of([mona_by_day]), steady_needs(0, 24))
     press(app, "", "Short by 960 agent-minutes")
 
     write_file("roster.csv", roster_of([mona_by_day, "Karim,shift,00:00,00:00,Arabic,,"]))
@@ -446,7 +455,7 @@ test "a break under the other spelling is his, and is saved as it was spelled" w
         """,
     }
 
-    app = open_lanes()
+    app = start_lanes()
     press(app, ">", "Abdel Rahman: meal 12:15-12:45")
     expect read_file("roster.csv") == roster_of(["Abdelrahman,meal,12:15,12:45,,,", shift])
     app.type_text("q")
@@ -456,52 +465,38 @@ test "a break under the other spelling is his, and is saved as it was spelled" w
 
 const mona_adel: [Str] = ["Mona Adel,shift,12:00,14:00,Arabic,,", "Mona Adel,meal,12:00,12:30,,,"]
 
-// She moves Mona Adel's meal to 12:15, and then `theirs` is saved over the roster.
-fn move_and_replace(ours: Str, theirs: Str) -> HostProcess {
-  write_file("needs.csv", steady_needs(12, 14))
-  write_file("roster.csv", ours)
-  app = open_lanes()
+fn move_mona_adels_meal(roster: Str = roster_of(mona_adel)) -> HostProcess {
+  app = open_lanes(roster, steady_needs(12, 14))
   press(app, ">", "Moved Mona Adel's meal to 12:15")
-  write_file("roster.csv", theirs)
+  expect read_file("roster.csv") == roster.replace("12:00,12:30", "12:15,12:45")
   app
-}
-
-fn expect_lost_meal(ours: Str, theirs: Str) {
-  reloaded = move_and_replace(ours, theirs)
-  press(reloaded, "r", "Loaded")
-  expect screen_words(reloaded)
-    .contains("The roster lacks 1 of your moves: Mona Adel's meal at 12:15.")
-
-  quit = move_and_replace(ours, theirs)
-  quit.type_text("q")
-  expect quit.wait_for_exit(1s) == 1 and read_file("roster.csv") == theirs
-  expect quit.terminal_output().contains("Mona Adel,meal,12:15,12:45")
 }
 
 test "a colleague's meal at that time doesn't hide a lost move" with scenarios {
   first = roster_of(mona_adel) + "Omar,shift,12:00,14:00,Arabic,,\nOmar,meal,12:15,12:45,,,\n"
-  in_office(() => expect_lost_meal(first, theirs: first))
+  in_office(() => {
+    expect_lost_moves(move_mona_adels_meal(first), first, ["Mona Adel's meal at 12:15"])
+  })
 }
 
 test "nor does the agent's own coaching" with scenarios {
   theirs =
     roster_of([mona_adel[0], "Mona Adel,meal,13:00,13:30,,,", "Mona Adel,coaching,12:15,12:45,,,"])
-  in_office(() => expect_lost_meal(roster_of(mona_adel), theirs))
+  in_office(() => expect_lost_moves(move_mona_adels_meal(), theirs, ["Mona Adel's meal at 12:15"]))
 }
 
 test "a move isn't called lost because the name's case or spaces have changed" with scenarios {
-  name = each("MONAADEL", "MONA ADEL")
+  (name, reloads) = (each("MONAADEL", "MONA ADEL"), each(true, false))
   theirs = roster_of(mona_adel).replace("Mona Adel", name).replace("12:00,12:30", "12:15,12:45")
   in_office(() => {
-    reloaded = move_and_replace(roster_of(mona_adel), theirs)
-    press(reloaded, "r", "Loaded")
-    expect not screen(reloaded).contains("lacks")
-    expect screen(reloaded).contains("{name}: meal 12:15-12:45")
-
-    quit = move_and_replace(roster_of(mona_adel), theirs)
-    quit.type_text("q")
-    expect quit.wait_for_exit(1s) == 0 and read_file("roster.csv") == theirs
-    expect not quit.terminal_output().contains(",meal,")
+    app = move_mona_adels_meal()
+    if reloads {
+      load_roster(app, theirs)
+      expect screen(app).contains("{name}: meal 12:15-12:45")
+    } else {
+      write_file("roster.csv", theirs)
+      expect_quiet_exit(app)
+    }
   })
 }
 
@@ -520,19 +515,11 @@ test "pins aren't saved, and r keeps them even when undo's history goes" with sc
   })
 }
 
-fn open_pair(roster: Str, quiet: Str) -> HostProcess {
-  write_file("roster.csv", roster)
-  write_file("needs.csv", pair_needs([quiet]))
-  app = start_command("roster.csv needs.csv", has_terminal: true)
-  press(app, "", "08:00-16:00")
-  app
-}
-
 const meal_at_noon = pair_roster(["Mona,meal,12:00,12:30,,,"])
 
 test "a proposal is saved at Enter, and not before" with scenarios {
   in_office(() => {
-    app = open_pair(meal_at_noon, quiet: "13:30-14:00")
+    app = open_lanes(meal_at_noon, pair_needs(["13:30-14:00"]))
     press(app, "\ta", "Move 1 break: short by 0 agent-minutes, down from 30.")
     expect screen(app).contains("Mona: meal 12:00 to 13:30")
     press(app, ">\x1b", "Short by 30")
@@ -548,7 +535,7 @@ test "a proposal is saved at Enter, and not before" with scenarios {
 test "a proposal that's open isn't saved, however the program is stopped" with scenarios {
   (key, exit_code) = each(("q", 0), ("\x03", 130), ("SIGTERM", 143))
   in_office(() => {
-    app = open_pair(meal_at_noon, quiet: "13:30-14:00")
+    app = open_lanes(meal_at_noon, pair_needs(["13:30-14:00"]))
     press(app, "a", "Move 1 break")
     if key == "SIGTERM" { app.signal(:term) } else { app.type_text(key) }
     expect app.wait_for_exit(1s) == exit_code and read_file("roster.csv") == meal_at_noon
@@ -562,7 +549,7 @@ test "breaks that trade places are saved together, and undone together" with sce
     pair_roster(["Mona,prayer,12:15,12:30,,12:00,12:30", "Mona,meal,11:45,12:15,,11:45,12:45"])
   undo_keys = each("u", "ru")
   in_office(() => {
-    app = open_pair(first, quiet: "11:45-12:30")
+    app = open_lanes(first, pair_needs(["11:45-12:30"]))
     press(app, "a\r", "Moved 2 breaks")
     expect read_file("roster.csv") == traded
     press(app, undo_keys, "Put back 2 breaks")
@@ -578,14 +565,14 @@ const two_prayers_moved =
   pair_roster(["Mona,prayer,12:15,12:30,,12:00,12:30", "Omar,prayer,12:30,12:45,,12:15,12:45"])
 
 fn propose_two_prayers() -> HostProcess {
-  app = open_pair(two_prayers, quiet: "12:15-12:45")
+  app = open_lanes(two_prayers, pair_needs(["12:15-12:45"]))
   press(app, "a", "Move 2 breaks: short by 0 agent-minutes")
   app
 }
 
 test "a pinned break doesn't make way for another, even after r" with scenarios {
   in_office(() => {
-    app = open_pair(two_prayers, quiet: "12:15-12:45")
+    app = open_lanes(two_prayers, pair_needs(["12:15-12:45"]))
     press(app, "\t\txa", "No arrangement was found that helps.")
     press(app, "r", "Loaded")
     press(app, "a", "No arrangement was found that helps.")
@@ -598,19 +585,10 @@ test "a pinned break doesn't make way for another, even after r" with scenarios 
 
 test "each of a proposal's breaks counts as a move that can be lost" with scenarios {
   in_office(() => {
-    reloaded = propose_two_prayers()
-    press(reloaded, "\r", "Moved 2 breaks")
-    write_file("roster.csv", two_prayers)
-    press(reloaded, "r", "Loaded")
-    expect screen_words(reloaded)
-      .contains("The roster lacks 2 of your moves: Mona's prayer at 12:15, Omar's prayer at 12:30.")
-
-    quit = propose_two_prayers()
-    press(quit, "\r", "Moved 2 breaks")
-    write_file("roster.csv", two_prayers)
-    quit.type_text("q")
-    expect quit.wait_for_exit(1s) == 1
-      and quit.terminal_output().contains("Omar,prayer,12:30,12:45")
+    app = propose_two_prayers()
+    press(app, "\r", "Moved 2 breaks")
+    expect read_file("roster.csv") == two_prayers_moved
+    expect_lost_moves(app, two_prayers, ["Mona's prayer at 12:15", "Omar's prayer at 12:30"])
   })
 }
 
@@ -627,25 +605,25 @@ test "a proposal doesn't overwrite a change that's made while it's open" with sc
 test "a proposal that finds the disk full is saved whole once there's room" with scenarios {
   in_office(() => {
     app = propose_two_prayers()
-    main_host().edit_disk(disk => disk.free_bytes = 0)
+    fill_disk()
     press(app, "\r", "Not saved")
     expect read_file("roster.csv") == two_prayers
 
-    main_host().edit_disk(disk => disk.free_bytes = 1_000_000)
-    expect becomes_true(6s, () => not screen(app).contains("Not saved"))
+    free_disk()
+    wait_until_saved(app)
     expect read_file("roster.csv") == two_prayers_moved
   })
 }
 
 test "a save that's tried again while a proposal is open has none of its moves" with scenarios {
   in_office(() => {
-    app = open_pair(meal_at_noon, quiet: "13:30-14:00")
-    main_host().edit_disk(disk => disk.free_bytes = 0)
+    app = open_lanes(meal_at_noon, pair_needs(["13:30-14:00"]))
+    fill_disk()
     press(app, "\t>a", "Mona: meal 12:15 to 13:30")
     expect screen(app).contains("Not saved")
 
-    main_host().edit_disk(disk => disk.free_bytes = 1_000_000)
-    expect becomes_true(6s, () => not screen(app).contains("Not saved"))
+    free_disk()
+    wait_until_saved(app)
     expect read_file("roster.csv") == pair_roster(["Mona,meal,12:15,12:45,,,"])
     expect screen(app).contains("Move 1 break")
   })
@@ -665,7 +643,6 @@ test "whatever fails, the roster has all of a proposal or none of it" with scena
   })
 }
 
-const unswapped = trio_roster()
 const swapped = trio_roster(monas_meal: "13:00,13:30", omars_meal: "12:00,12:30")
 
 fn question(name: Str) -> Text {
@@ -673,15 +650,16 @@ fn question(name: Str) -> Text {
 }
 
 fn mark_monas_meal() -> HostProcess {
-  app = open_trio(unswapped)
+  app = open_lanes(first_copy, trio_needs)
   press(app, "\ts", question("Mona"))
+  expect screen(app).contains("Short by 30")
   app
 }
 
 fn swap_meals() -> HostProcess {
   app = mark_monas_meal()
   press(app, "\t", "Omar: meal 13:00-13:30")
-  expect screen(app).contains(question("Mona")) and read_file("roster.csv") == unswapped
+  expect screen(app).contains(question("Mona")) and read_file("roster.csv") == first_copy
   press(app, "s", "Swapped Mona's meal and Omar's meal: fills 30 min.")
   app
 }
@@ -695,7 +673,7 @@ test "a swap is saved, leaves the cursor where it is, and is undone by one u" wi
     expect read_file("roster.csv") == swapped
 
     press(app, "u", "Put back 2 breaks: opens 30 min.")
-    expect read_file("roster.csv") == unswapped
+    expect read_file("roster.csv") == first_copy
     press(app, "u", "There's nothing to undo.")
   })
 }
@@ -704,7 +682,7 @@ test "a swap back restores the roster, and can be undone after r" with scenarios
   in_office(() => {
     app = swap_meals()
     press(app, "\t\ts\ts", "Swapped Omar's meal and Mona's meal: opens 30 min.")
-    expect read_file("roster.csv") == unswapped
+    expect read_file("roster.csv") == first_copy
     press(app, "ru", "Every line is covered")
     expect read_file("roster.csv") == swapped
   })
@@ -717,7 +695,7 @@ test "once a mark is dropped, the next s makes a new one" with scenarios {
     app.type_text(key)
     expect becomes_true(1s, () => not screen(app).contains("which break?"))
     press(app, "\ts", question("Omar"))
-    expect read_file("roster.csv") == unswapped
+    expect read_file("roster.csv") == first_copy
   })
 }
 
@@ -741,31 +719,22 @@ test "a swap is undone in its turn among other moves" with scenarios {
     press(app, "u", "Put back 2 breaks")
     expect read_file("roster.csv") == trio_roster(monas_meal: "12:15,12:45")
     press(app, "u", "Moved Mona's meal to 12:00")
-    expect read_file("roster.csv") == unswapped
+    expect read_file("roster.csv") == first_copy
   })
 }
 
 test "each of a swap's breaks counts as a move that can be lost" with scenarios {
   in_office(() => {
-    reloaded = swap_meals()
-    write_file("roster.csv", unswapped)
-    press(reloaded, "r", "Loaded")
-    expect screen_words(reloaded)
-      .contains("The roster lacks 2 of your moves: Mona's meal at 13:00, Omar's meal at 12:00.")
-
-    quit = swap_meals()
-    write_file("roster.csv", unswapped)
-    quit.type_text("q")
-    expect quit.wait_for_exit(1s) == 1
-    expect quit.terminal_output().contains("Mona,meal,13:00,13:30")
-    expect quit.terminal_output().contains("Omar,meal,12:00,12:30")
+    app = swap_meals()
+    expect read_file("roster.csv") == swapped
+    expect_lost_moves(app, first_copy, ["Mona's meal at 13:00", "Omar's meal at 12:00"])
   })
 }
 
 test "a swap doesn't overwrite a change that's made between the two presses" with scenarios {
   in_office(() => {
     app = mark_monas_meal()
-    theirs = unswapped + "Sara,rest,15:00,15:15,,,\n"
+    theirs = first_copy + "Sara,rest,15:00,15:15,,,\n"
     write_file("roster.csv", theirs)
     press(app, "\ts", "Not saved: something else has changed roster.csv.")
     expect read_file("roster.csv") == theirs
@@ -775,13 +744,13 @@ test "a swap doesn't overwrite a change that's made between the two presses" wit
 test "a swap that finds the disk full is saved whole later, which keeps a new mark" with scenarios {
   in_office(() => {
     app = mark_monas_meal()
-    main_host().edit_disk(disk => disk.free_bytes = 0)
+    fill_disk()
     press(app, "\ts", "Not saved")
     press(app, "\ts", question("Mona"))
-    expect read_file("roster.csv") == unswapped
+    expect read_file("roster.csv") == first_copy
 
-    main_host().edit_disk(disk => disk.free_bytes = 1_000_000)
-    expect becomes_true(6s, () => not screen(app).contains("Not saved"))
+    free_disk()
+    wait_until_saved(app)
     expect read_file("roster.csv") == swapped and screen(app).contains(question("Mona"))
   })
 }
@@ -794,7 +763,7 @@ test "whatever fails, the roster has all of a swap or none of it" with scenarios
         app.type_text(keys)
         wait(1s)
         saved = read_file("roster.csv")
-        expect saved == unswapped or saved == swapped
+        expect saved == first_copy or saved == swapped
       }
     })
   })
@@ -803,14 +772,6 @@ test "whatever fails, the roster has all of a swap or none of it" with scenarios
 const first_copy = trio_roster()
 const meal_moved = trio_roster(monas_meal: "12:15,12:45")
 const loaded = "Loaded the roster and the needs again."
-
-fn open_trio(roster: Str = first_copy) -> HostProcess {
-  write_file("roster.csv", roster)
-  write_file("needs.csv", trio_needs)
-  app = start_command("roster.csv needs.csv", has_terminal: true)
-  press(app, "", "Short by 30")
-  app
-}
 
 fn with_rows_reversed(roster: Str) -> Text { roster_of(roster.lines()[1..].reversed()) }
 
@@ -844,15 +805,30 @@ fn expect_quiet_exit(app: HostProcess) {
   expect screen(app).is_blank()
 }
 
-fn expect_warning_at_exit(app: HostProcess, warning: Str) {
+// `hers` is the roster with her moves, which has to be printed.
+fn expect_warning_at_exit(app: HostProcess, hers: Str, warning: Str) {
   before = read_file("roster.csv")
   app.type_text("q")
   expect app.wait_for_exit(1s) == 1 and read_file("roster.csv") == before
-  expect app.terminal_output().contains("Mona,shift") and app.terminal_output().contains(warning)
+  output = app.terminal_output()
+  expect hers.lines().all(row => output.contains(row)) and output.contains(warning)
+}
+
+// Saves another version over the roster. Whether she then presses r or q, it has to name just these
+// moves.
+fn expect_lost_moves(app: HostProcess, theirs: Str, moves: [Str]) {
+  hers = read_file("roster.csv") else panic("there's no roster")
+  lacks = "lacks {moves.size} of your moves: {moves.join(", ")}"
+  if each("r", "q") == "r" {
+    return load_roster(app, theirs, "{loaded} The roster {lacks}.")
+  }
+
+  write_file("roster.csv", theirs)
+  expect_warning_at_exit(app, hers, lacks)
 }
 
 fn move_pin_and_sort() -> HostProcess {
-  app = open_trio()
+  app = open_lanes(first_copy, trio_needs)
   press(app, "\t>x", "Pinned")
   load_roster(app, with_rows_reversed(meal_moved))
   app
@@ -873,7 +849,8 @@ test "a move from before the rows were sorted is still looked for" with scenario
   in_office(() => {
     app = move_pin_and_sort()
     write_file("roster.csv", first_copy)
-    expect_warning_at_exit(app, "lacks 1 of your moves: Mona's meal at 12:15")
+    warning = "lacks 1 of your moves: Mona's meal at 12:15"
+    expect_warning_at_exit(app, with_rows_reversed(meal_moved), warning)
   })
 }
 
@@ -882,7 +859,7 @@ test "when like breaks exchange rows, the pin and the undo stay with their break
   moved = "Mona,coaching,10:15,10:45,,,\n"
   late = "Mona,coaching,14:00,14:30,,,\n"
   in_office(() => {
-    app = open_trio(first_copy + early + late)
+    app = open_lanes(first_copy + early + late, trio_needs)
     press(app, "\t>x", "Pinned")
     load_roster(app, first_copy + late + moved)
     expect pinned_breaks(app, 4) == ["Mona: coaching 10:15-10:45"]
@@ -895,7 +872,7 @@ test "a change between a sort and r isn't saved, but costs her nothing that was"
   (keys, unsaved) = each(("\t>", "Omar's meal at 13:15"), ("u", "Mona's meal at 12:00"))
   undoes = each(false, true)
   in_office(() => {
-    app = open_trio()
+    app = open_lanes(first_copy, trio_needs)
     press(app, "\t>", "Moved")
     sorted = with_rows_reversed(meal_moved)
     write_file("roster.csv", sorted)
@@ -908,8 +885,7 @@ test "a change between a sort and r isn't saved, but costs her nothing that was"
       expect read_file("roster.csv") == with_rows_reversed(first_copy)
       press(app, "u", "There's nothing to undo.")
     } else {
-      write_file("roster.csv", first_copy)
-      expect_warning_at_exit(app, "lacks 1 of your moves: Mona's meal at 12:15")
+      expect_lost_moves(app, first_copy, ["Mona's meal at 12:15"])
     }
   })
 }
@@ -920,7 +896,7 @@ fn with_ali(roster: Str) -> Text {
 
 test "adding an agent unpins nothing" with scenarios {
   in_office(() => {
-    app = open_trio()
+    app = open_lanes(first_copy, trio_needs)
     press(app, "\tx", "Pinned")
     load_roster(app, with_ali(first_copy))
     expect pinned_breaks(app, 2) == ["Mona: meal 12:00-12:30"]
@@ -931,7 +907,7 @@ test "adding an agent unpins nothing" with scenarios {
 test "r names a pin whose break has gone, and keeps the others" with scenarios {
   theirs = each(trio_roster(monas_meal: "14:00,14:30"), roster_of(first_copy.lines()[3..]))
   in_office(() => {
-    app = open_trio()
+    app = open_lanes(first_copy, trio_needs)
     press(app, "\tx\tx", "Pinned Omar's meal")
     load_roster(app, theirs, "{loaded} Dropped 1 pin: Mona's meal at 12:00.")
     expect pinned_breaks(app, theirs.count("meal")) == ["Omar: meal 13:00-13:30"]
@@ -948,7 +924,7 @@ test "r names up to six dropped pins, after any lost moves" with scenarios {
   named = List.filled_by(6, at => "Mona's rest at {clock.label(33 + at)}").join(", ")
   lost = "The roster lacks 1 of your moves: Mona's meal at 12:15."
   in_office(() => {
-    app = open_trio(first_copy + rests.join(""))
+    app = open_lanes(first_copy + rests.join(""), trio_needs)
     press(app, "\tx".repeat(count) + "\t>", "Moved")
     load_roster(app, first_copy, "{loaded} {lost} Dropped {count} pins: {named}{ending}")
   })
@@ -998,9 +974,7 @@ test "whatever is edited, a pin stays on the same agent, kind and start, or r na
   theirs = with_row_edits(drawn.roster_csv(), edits)
   hour = day.hours().start / 4
   in_office(() => {
-    write_file("needs.csv", steady_needs(hour, hour + 4))
-    write_file("roster.csv", drawn.roster_csv())
-    app = start_command("roster.csv needs.csv", has_terminal: true)
+    app = open_lanes(drawn.roster_csv(), steady_needs(hour, hour + 4))
     press(app, tabs.map(count => "\t".repeat(count) + "x").join(""), "Break lanes")
     pinned = pinned_breaks(app, day.agents.sum(owner => owner.breaks.size))
 
@@ -1032,21 +1006,21 @@ fn with_saras_extra_hour(roster: Str) -> Text {
 test "q looks for her moves in a roster that only fits the new needs" with scenarios {
   has_move = each(true, false)
   in_office(() => {
-    app = open_trio()
+    app = open_lanes(first_copy, trio_needs)
     press(app, "\t>", "Moved")
     write_file("needs.csv", needs_until_five)
     write_file("roster.csv", with_saras_extra_hour(if has_move { meal_moved } else { first_copy }))
     if has_move {
       expect_quiet_exit(app)
     } else {
-      expect_warning_at_exit(app, "lacks 1 of your moves: Mona's meal at 12:15")
+      expect_warning_at_exit(app, meal_moved, "lacks 1 of your moves: Mona's meal at 12:15")
     }
   })
 }
 
 test "q is quiet about a move that wasn't saved, if a colleague's roster has it" with scenarios {
   in_office(() => {
-    app = open_trio()
+    app = open_lanes(first_copy, trio_needs)
     write_file("roster.csv", with_ali(meal_moved))
     press(app, "\t>", "Not saved")
     expect read_file("roster.csv") == with_ali(meal_moved)
@@ -1070,7 +1044,7 @@ test "a roster that fits the needs on the screen or on file is judged just by he
     "Sara,shift,{saras_shift},Arabic English",
   )
   in_office(() => {
-    app = open_trio()
+    app = open_lanes(first_copy, trio_needs)
     if is_saved { press(app, "\t>", "Moved") }
     write_file("roster.csv", theirs)
     if not is_saved { press(app, "\t>", "Not saved") }
@@ -1083,6 +1057,7 @@ test "a roster that fits the needs on the screen or on file is judged just by he
     if fits and has_move { return expect_quiet_exit(app) }
     expect_warning_at_exit(
       app,
+      meal_moved,
       if not is_saved {
         "it wasn't saved"
       } else if fits {
@@ -1129,7 +1104,7 @@ test "two agents don't exchange lines when a third goes to French" with scenario
 
 test "an undo is saved already if an older copy has put the break back" with scenarios {
   in_office(() => {
-    app = open_trio()
+    app = open_lanes(first_copy, trio_needs)
     press(app, "\t>", "Moved")
     write_file("roster.csv", first_copy)
     press(app, "u", "Moved Mona's meal to 12:00")
@@ -1140,7 +1115,7 @@ test "an undo is saved already if an older copy has put the break back" with sce
 
 test "so is a move that somebody else made first, and the next is saved as usual" with scenarios {
   in_office(() => {
-    app = open_trio()
+    app = open_lanes(first_copy, trio_needs)
     write_file("roster.csv", meal_moved)
     press(app, "\t>", "Moved Mona's meal to 12:15")
     expect not screen(app).contains("Not saved")
@@ -1167,13 +1142,13 @@ test "midnight to midnight reads 00:00-24:00, and other midnights read 00:00" wi
       Every line is covered.
 
       """
-    press(start_command("roster.csv needs.csv", has_terminal: true), "", "Break lanes  00:00-24:00")
+    press(start_lanes(), "", "Break lanes  00:00-24:00")
   })
 }
 
 test "p prints the day on the screen, even if the files have changed since" with scenarios {
   in_office(() => {
-    app = open_trio()
+    app = open_lanes(first_copy, trio_needs)
     before = run_command("--print roster.csv needs.csv").stdout
     write_file("roster.csv", with_ali(meal_moved))
     write_file("needs.csv", needs_until_five)
@@ -1184,10 +1159,9 @@ test "p prints the day on the screen, even if the files have changed since" with
 
 test "an undo counts as one of her moves" with scenarios {
   in_office(() => {
-    app = open_trio()
+    app = open_lanes(first_copy, trio_needs)
     press(app, "\t>u", "Moved Mona's meal to 12:00")
-    write_file("roster.csv", trio_roster(monas_meal: "14:00,14:30"))
-    expect_warning_at_exit(app, "lacks 1 of your moves: Mona's meal at 12:00")
+    expect_lost_moves(app, trio_roster(monas_meal: "14:00,14:30"), ["Mona's meal at 12:00"])
   })
 }
 
