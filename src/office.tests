@@ -10,6 +10,8 @@ pub const roster_heading = "agent,activity,from,to,languages,window_from,window_
 
 pub fn roster_of(rows: [Str]) -> Text { "{roster_heading}\n{rows.join("\n")}\n" }
 
+pub fn with_rows_reversed(text: Str) -> Text { roster_of(text.lines()[1..].reversed()) }
+
 // `need` gives a quarter hour's Arabic, English and French, as in "2,1,0".
 pub fn needs_of(from: Int, to: Int, need: fn(Int) -> Text) -> Text {
   var text = "time,arabic,english,french\n"
@@ -46,6 +48,10 @@ pub const roster_csv = """
   Sara,shift,12:00,14:00,English,,,
 
   """
+
+pub fn roster_with_meal(times: Str) -> Text {
+  roster_csv.replace("meal,12:15,12:45", "meal,{times}")
+}
 
 pub fn plan_from(roster_text: Str, needs_text: Str) -> Plan {
   day = needs.parse(needs_text)
@@ -192,6 +198,15 @@ pub fn trio_roster(monas_meal: Str = "12:00,12:30", omars_meal: Str = "13:00,13:
     """
 }
 
+pub const first_copy = trio_roster()
+pub const meal_moved = trio_roster(monas_meal: "12:15,12:45")
+
+pub fn with_ali(text: Str) -> Text {
+  text.replace("Mona,shift", "Ali,shift,08:00,16:00,Arabic,,\nMona,shift")
+}
+
 // One is needed on Arabic all day, and one on French from 12:00 to 12:30.
 pub const trio_needs =
   needs_of(32, 64, quarter => if quarter is 48 | 49 { "1,0,1" } else { "1,0,0" })
+
+pub const needs_until_five = trio_needs + "16:00,1,0,0\n16:15,1,0,0\n16:30,1,0,0\n16:45,1,0,0\n"
