@@ -5,7 +5,7 @@ test "a time that isn't on a quarter hour is refused, and never rounded" {
   expect parse(each("12:10", "12:15:30", "12:5", "12:60", "24:15", "25:00", "-1:00")) is none
 }
 
-test "so is anything else that isn't a time" {
+test "text that isn't a time is refused" {
   expect parse(each("", "12", ":15", "1:00 PM", "9999999999999999999:00", "12:00:00:00")) is none
 }
 

@@ -76,7 +76,7 @@ test "whatever hours the needs are given, the same roster's moves can be undone"
   expect app.plan == office.plan_from(text, wider)
 }
 
-test "they can't once a shift, a break or a window has changed, since they might not fit" {
+test "moves can't be undone once a shift, a break or a window has changed" {
   (was, now) = each(
     ("Mona,shift,12:00", "Mona,shift,12:30"),
     ("13:45,,,,", "13:45,,13:00,14:00,"),

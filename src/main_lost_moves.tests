@@ -82,14 +82,14 @@ fn move_mona_adels_meal(roster: Str = roster_of(mona_adel)) -> HostProcess {
   app
 }
 
-test "a colleague's meal at that time doesn't hide a lost move" with scenarios {
+test "a colleague's meal at the same time doesn't hide a lost move" with scenarios {
   first = roster_of(mona_adel) + "Omar,shift,12:00,14:00,Arabic,,\nOmar,meal,12:15,12:45,,,\n"
   in_office(() => {
     expect_lost_moves(move_mona_adels_meal(first), first, ["Mona Adel's meal at 12:15"])
   })
 }
 
-test "nor does the agent's own coaching" with scenarios {
+test "the agent's own coaching at the same time doesn't hide a lost move" with scenarios {
   theirs =
     roster_of([mona_adel[0], "Mona Adel,meal,13:00,13:30,,,", "Mona Adel,coaching,12:15,12:45,,,"])
   in_office(() => expect_lost_moves(move_mona_adels_meal(), theirs, ["Mona Adel's meal at 12:15"]))

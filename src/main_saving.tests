@@ -115,7 +115,7 @@ test "an undo is saved already if an older copy has put the break back" with sce
   })
 }
 
-test "so is a move that somebody else made first, and the next is saved as usual" with scenarios {
+test "a move that somebody else made first counts as saved, and so does the next" with scenarios {
   in_office(() => {
     app = open_lanes(first_copy, trio_needs)
     write_file("roster.csv", meal_moved)

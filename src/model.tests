@@ -1,5 +1,5 @@
-// The rules for proposals and swaps, written from the tickets' words alone, and days to try them
-// on.
+// A slow model of the rules for proposals and swaps, and days to try them on. It's written from the
+// rules in NOTES.md, and has to stay apart from the code that it checks.
 import random
 import ./agent { Agent, Break, Kind }
 import ./clock { Span }
@@ -55,7 +55,7 @@ pub fn shortage(day: Plan, starts: Starts) -> Int {
   total
 }
 
-// The rules that are about one agent, old and new.
+// The rules for a proposal that are about one agent's breaks.
 pub fn is_fair_to(day: Plan, scope: Scope, lane: Size, starts: [Int]) -> Bool {
   owner = day.agents[lane]
   for index, pause in owner.breaks {

@@ -35,7 +35,7 @@ test "the offers are just the moves that succeed, and each does what it says" (d
   expect_true_offers(drawn.plan())
 }
 
-test "that holds on a day of 24 hours too, whenever it starts" {
+test "the offers are true on a day of 24 hours, whenever it starts" {
   opens = each(0, 25, 95)
   at = [3, 5, 40, 90, 93, 94, 96, 98].map(after => clock.label(opens + after))
   needs = office.needs_of(opens, opens + 96, quarter => {

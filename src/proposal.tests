@@ -142,7 +142,7 @@ test "a proposal keeps the rules, needs each of its moves, and can't be bettered
 }
 
 // The search treats like breaks as one, though each has its own pin and its own neighbors.
-test "that's so too when several agents have a break at the same time" (seed: u64) {
+test "a proposal can't be bettered when several agents have a break at once" (seed: u64) {
   set_time_limit(120s)
   (day, scope) = model.tight_day(seed)
   twins = day.agents.map(owner => {

@@ -167,7 +167,7 @@ test "a break that breaks a rule is refused" {
   expect mistake_in(shift + row) == "row 3: {message}"
 }
 
-test "so is a shift" {
+test "a shift that breaks a rule is refused" {
   (row, message) = each(
     ("Omar,shift,07:45,12:00,Arabic,,", "07:45-12:00 isn't within the needs' hours, 08:00-20:00"),
     ("Omar,shift,12:00,20:15,Arabic,,", "12:00-20:15 isn't within the needs' hours, 08:00-20:00"),
