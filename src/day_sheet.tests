@@ -55,6 +55,22 @@ test "two breaks in a row are listed apart, and so are different shortages" {
     """)
 }
 
+test "when lines have an equal claim to an agent, Arabic comes first, and then English" {
+  day = plan_from(
+    office.roster_of(["Mona,shift,08:00,08:30,Arabic English French,,"]),
+    "time,arabic,english,french\n08:00,1,1,1\n08:15,0,1,1",
+  )
+  expect text(day).ends_with("""
+      08:00-08:15  Arabic calls
+      08:15-08:30  English calls
+
+    Short by 45 agent-minutes
+      08:00-08:15  English is 1 short, French is 1 short
+      08:15-08:30  French is 1 short
+
+    """)
+}
+
 // Reads rows such as "  12:00-12:30  MEAL", and gives each of their quarter hours a row of its own.
 fn by_quarter(rows: [Str]) -> List<Text> {
   rows.flat_map(row => {

@@ -1,7 +1,7 @@
 // What the program makes of the files that it's given.
 import server/scenarios { CommandResult, read_file, run_command, write_file }
 import ./main { in_office, open_lanes, press, print_day, screen, screen_words, start_lanes }
-import ./office { needs_csv, roster_csv, roster_of, steady_needs }
+import ./office { first_copy, needs_csv, roster_csv, roster_of, steady_needs, trio_needs }
 
 test "a mistake is reported with its file and row" with scenarios {
   in_office(() => {
@@ -72,6 +72,19 @@ test "a break from a time to the same time is refused, with no word of a day off
     write_file("needs.csv", steady_needs(0, 24))
     expect print_day(["Karim,shift,00:00,24:00,Arabic,,", "Karim,meal,00:00,00:00,,,"])
       == refused("row 3: from and to are the same time")
+  })
+}
+
+test "languages may be in any order or case, and joined by / + or ; but not by -" with scenarios {
+  in_office(() => {
+    write_file("needs.csv", trio_needs)
+    for languages in ["french/ARABIC", "Arabic+French", "Arabic;French"] {
+      printed = print_day(first_copy.replace("Arabic French", languages).lines()[1..])
+      expect printed.stdout.contains("Mona\n  Shift 08:00-16:00, speaks Arabic, French\n")
+    }
+
+    expect print_day(first_copy.replace("Arabic French", "Arabic-French").lines()[1..])
+      == refused("row 2: languages must be one or more of Arabic, English and French")
   })
 }
 

@@ -139,6 +139,19 @@ test "q looks for her moves in a roster that only fits the new needs" with scena
   })
 }
 
+test "q gives the mistake in a roster that fits neither needs against those on file"
+    with scenarios {
+  mistake = "roster.csv: row 6: 08:00-18:00 isn't within the needs' hours, 08:00-17:00"
+  in_office(() => {
+    app = open_lanes(first_copy, trio_needs)
+    press(app, "\t>", "Moved")
+    write_file("needs.csv", needs_until_five)
+    write_file("roster.csv", meal_moved.replace("Sara,shift,08:00,16:00", "Sara,shift,08:00,18:00"))
+    expect_warning_at_exit(app, meal_moved, "your moves can't be found in the file: {mistake}")
+    expect app.terminal_output().trim_end().ends_with(mistake)
+  })
+}
+
 test "a roster that fits the needs on the screen or on file is judged just by her move"
     with scenarios {
   // The screen has 08:00-16:00. An hour of 24 or more is on the day after the needs start.

@@ -1,6 +1,6 @@
 // The day sheet, from p and from --print.
 import server/scenarios { CommandResult, read_file, run_command, start_command, write_file }
-import ./main { fill_disk, in_office, open_lanes, press, print_day, start_lanes }
+import ./main { fill_disk, in_office, open_lanes, press, print_day, screen, start_lanes }
 import ./office {
   first_copy, meal_moved, needs_csv, needs_until_five, steady_needs, trio_needs, with_ali,
 }
@@ -41,6 +41,16 @@ test "p doesn't write over a file that was loaded" with scenarios {
     write_file("day-sheet.txt", needs_csv)
     press(start_command("roster.csv day-sheet.txt", has_terminal: true), "p", "Not printed")
     expect read_file("day-sheet.txt") == needs_csv
+  })
+}
+
+test "a long name is cut in its lane, and is whole in the details and on the sheet" with scenarios {
+  name = "Mona Abdel Rahman Adel"
+  in_office(() => {
+    app = open_lanes(first_copy.replace("Mona", name), trio_needs)
+    expect screen(app).lines()[2].starts_with("> Mona Abdel Rahm… ")
+    expect screen(app).contains("{name}: Arabic calls")
+    expect run_command("--print roster.csv needs.csv").stdout.lines().has(name)
   })
 }
 

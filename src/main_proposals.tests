@@ -32,6 +32,19 @@ test "a proposal that's open isn't saved, however the program is stopped" with s
   })
 }
 
+test "a second proposal starts from the first, and one u takes back just the second"
+    with scenarios {
+  in_office(() => {
+    app = open_lanes(meal_at_noon, pair_needs(["13:45-14:15"]))
+    press(app, "a", "Move 1 break: short by 15 agent-minutes, down from 30.")
+    expect screen(app).contains("Mona: meal 12:00 to 13:30")
+    press(app, "\ra", "Move 1 break: short by 0 agent-minutes, down from 15.")
+    expect screen(app).contains("Mona: meal 13:30 to 13:45")
+    press(app, "\ru", "Put back 1 break: opens 15 min.")
+    expect read_file("roster.csv") == pair_roster(["Mona,meal,13:30,14:00,,,"])
+  })
+}
+
 test "breaks that trade places are saved together, and undone together" with scenarios {
   first =
     pair_roster(["Mona,prayer,12:00,12:15,,12:00,12:30", "Mona,meal,12:15,12:45,,11:45,12:45"])

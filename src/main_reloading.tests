@@ -95,6 +95,16 @@ test "sorted rows give the lanes their order, and keep her pin and her undo" wit
   })
 }
 
+test "after a sort, the cursor keeps its place in the chart, on another agent" with scenarios {
+  in_office(() => {
+    app = open_lanes(first_copy, trio_needs)
+    press(app, "\t", "Mona: meal 12:00-12:30")
+    load_roster(app, with_rows_reversed(first_copy))
+    expect screen(app).lines()[2].starts_with("> Sara")
+    expect screen(app).contains("12:00  Arabic has") and screen(app).contains("Sara: Arabic calls")
+  })
+}
+
 test "a move from before the rows were sorted is still looked for" with scenarios {
   in_office(() => {
     app = move_pin_and_sort()
@@ -137,6 +147,23 @@ test "a change between a sort and r isn't saved, but costs her nothing that was"
     } else {
       expect_lost_moves(app, first_copy, ["Mona's meal at 12:15"])
     }
+  })
+}
+
+test "r drops and names a move made after a sort, and its pin, and keeps the rest" with scenarios {
+  sorted = with_rows_reversed(trio_roster(monas_meal: "12:15,12:45", omars_meal: "13:15,13:45"))
+  lost = "The roster lacks 1 of your moves: Mona's meal at 12:30."
+  in_office(() => {
+    app = open_lanes(first_copy, trio_needs)
+    press(app, "\tx\t>x\t>", "Moved Mona's meal to 12:15")
+    expect with_rows_reversed(read_file("roster.csv") else panic("there's no roster")) == sorted
+
+    write_file("roster.csv", sorted)
+    press(app, ">", "Not saved")
+    load_roster(app, sorted, "{loaded} {lost} Dropped 1 pin: Mona's meal at 12:30.")
+    expect pinned_breaks(app, 2) == ["Omar: meal 13:15-13:45"]
+    press(app, "uu", "Moved Omar's meal to 13:00")
+    expect read_file("roster.csv") == with_rows_reversed(first_copy)
   })
 }
 

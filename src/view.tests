@@ -119,6 +119,14 @@ test "n goes round the shortages, to a break that causes each" {
   expect screen_after("n1n").contains("There are no shortages.")
 }
 
+test "n goes to the topmost break that causes a shortage, even if it has no other time" {
+  roster = office.pair_roster(["Mona,prayer,12:00,12:15,,12:00,12:15", "Omar,rest,12:00,12:15,,,"])
+  var app = App.new(office.plan_from(roster, office.steady_needs(8, 16)))
+  screen = type_keys(edit app, "n")
+  expect screen.contains("Mona: prayer 12:00-12:15")
+  expect screen.contains("There's no other time for it.")
+}
+
 test "n says so if moving breaks can't help" {
   var app = large_app()
   screen = type_keys(edit app, "n")
