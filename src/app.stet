@@ -14,8 +14,8 @@ pub type App {
   pub readonly plan: Plan,
   pub readonly lane: Size,
   pub readonly quarter: Quarter,
-  // The lane and the index of each break that proposals have to leave alone.
-  pub readonly pins: Set<(Size, Size)> = Set(),
+  // The breaks that proposals have to leave alone.
+  pub readonly pins: Set<BreakId> = Set(),
   // The break that she wants to swap with another.
   pub readonly mark: BreakId? = none,
   // The proposal that's open, which she has yet to take or drop.
@@ -31,8 +31,8 @@ pub type App {
   pub request: Request? = none,
   // The moves that would take back those made so far, with the latest last.
   undo_moves: List<Undo> = [],
-  // The lane and the index of each break that's been moved, even if that was undone.
-  moved_breaks: List<(Size, Size)> = [],
+  // Each break that's been moved, even if that was undone.
+  moved_breaks: List<BreakId> = [],
   // Those two as of the last save, to go back to if `r` drops the moves that came after it.
   saved: History = History {},
 }
@@ -60,10 +60,10 @@ pub fn App.replace_plan(edit self, take plan: Plan) -> List<Text> {
 
   finder = BreakFinder.new(plan.agents)
   var unpinned = List<Text>()
-  for (lane, index) in replace(edit @pins, Set()) {
-    match finder.find(@plan.agents[lane], index) {
-      some(id) => @pins.add((id.lane, id.index))
-      none => unpinned.push(name_and_start(@plan.agents[lane], index))
+  for pin in replace(edit @pins, Set()) {
+    match finder.find(@plan.agents, pin) {
+      some(id) => @pins.add(id)
+      none => unpinned.push(@name_and_start(pin))
     }
   }
 
@@ -86,18 +86,20 @@ pub fn App.has_moved(self) -> Bool { not @moved_breaks.is_empty() }
 // Names each break that's been moved here, and that another roster doesn't have at the same time.
 pub fn App.moves_missing_from(self, others: [Agent]) -> List<Text> {
   finder = BreakFinder.new(others)
-  @moved_breaks.filter_map(((lane, index)) => {
-    owner = @plan.agents[lane]
-    is_there = finder.find(owner, index) is some(id)
-      and others[id.lane].breaks[id.index].time.length() == owner.breaks[index].time.length()
+  @moved_breaks.filter_map(moved => {
+    is_there = finder.find(@plan.agents, moved) is some(id)
+      and others[id.lane].breaks[id.index].time.length() == @plan.break_of(moved).time.length()
     if is_there { return none }
-    name_and_start(owner, index)
+    @name_and_start(moved)
   })
 }
 
-fn name_and_start(owner: Agent, index: Size) -> Text {
-  pause = owner.breaks[index]
-  "{owner.name}'s {pause.kind.name} at {clock.label(pause.time.start)}"
+fn App.break_name(self, id: BreakId) -> Text {
+  "{@plan.agents[id.lane].name}'s {@plan.break_of(id).kind.name}"
+}
+
+fn App.name_and_start(self, id: BreakId) -> Text {
+  "{@break_name(id)} at {clock.label(@plan.break_of(id).time.start)}"
 }
 
 pub fn App.agent(self) -> read Agent { @plan.agents[@lane] }
@@ -163,12 +165,10 @@ const nothing_helps = "No arrangement was found that helps."
 const nothing_selected = "There's no break under the cursor. Tab selects one."
 
 pub fn App.toggle_pin(edit self) {
-  index = @agent().break_at(@quarter) else return @notice.add(nothing_selected)
-  was_pinned = @pins.swap_remove((@lane, index))
-  if not was_pinned { @pins.add((@lane, index)) }
-
-  kind = @agent().breaks[index].kind
-  @notice = "{if was_pinned { "Unpinned" } else { "Pinned" }} {@agent().name}'s {kind.name}."
+  id = @selected_id() else return @notice.add(nothing_selected)
+  was_pinned = @pins.swap_remove(id)
+  if not was_pinned { @pins.add(id) }
+  @notice = "{if was_pinned { "Unpinned" } else { "Pinned" }} {@break_name(id)}."
 }
 
 // Moves the selected break to the nearest time that's allowed, which may be beyond another break.
@@ -235,8 +235,9 @@ pub fn App.take_offer(edit self, position: Size) {
 }
 
 fn App.move_selected(edit self, index: Size, start: Quarter) {
-  @undo_moves.push(:one(Move { lane: @lane, index, start: @agent().breaks[index].time.start }))
-  @apply(Move { lane: @lane, index, start })
+  id = BreakId { lane: @lane, index }
+  @undo_moves.push(:one(Move { id, start: @plan.break_of(id).time.start }))
+  @apply(Move { id, start })
 }
 
 // Marks the selected break, or swaps it with the one that's marked.
@@ -286,17 +287,13 @@ fn App.swap(edit self, first: BreakId, second: BreakId) {
 
   before = @plan.total_shortage()
   @plan.move_breaks(moves) catch _ { panic("both breaks fit") }
-  for move in moves { @moved_breaks.push_unique((move.lane, move.index)) }
+  for move in moves { @moved_breaks.push_unique(move.id) }
   @request = :save
   @notice = @swap_notice(first, second, @plan.total_shortage() - before)
 }
 
 fn App.swap_notice(self, first: BreakId, second: BreakId, change: Int) -> Text {
   "Swapped {@break_name(first)} and {@break_name(second)}: {effect(change)}."
-}
-
-fn App.break_name(self, id: BreakId) -> Text {
-  "{@plan.agents[id.lane].name}'s {@plan.break_of(id).kind.name}"
 }
 
 // Opens a proposal for the whole day or for the rest of it, or says why there's none.
@@ -341,7 +338,8 @@ pub fn App.take_proposal(edit self) {
   claim if old @proposal is some(taken) {
     every lane, owner in (old @plan).agents {
       every index, pause in owner.breaks {
-        if taken.scope.pins.has((lane, index)) or pause.time.start < taken.scope.earliest {
+        if taken.scope.pins.has(BreakId { lane, index })
+            or pause.time.start < taken.scope.earliest {
           @plan.agents[lane].breaks[index] == pause
         }
       }
@@ -360,7 +358,7 @@ pub fn App.take_proposal(edit self) {
 
   change = effect(taken.plan.total_shortage() - @plan.total_shortage())
   @plan = taken.plan
-  for move in taken.moves { @moved_breaks.push_unique((move.lane, move.index)) }
+  for move in taken.moves { @moved_breaks.push_unique(move.id) }
   @request = :save
   @notice = "Moved {break_count(taken.moves)}: {change}."
 }
@@ -370,7 +368,7 @@ pub fn App.undo(edit self) {
   claim if (old @undo_moves).last() is some(step) {
     old @undo_moves == @undo_moves + [step] and match step {
       :one(move) => moves_at_most_one(old self, self)
-        and @plan.agents[move.lane].breaks[move.index].time.start == move.start
+        and @plan.agents[move.id.lane].breaks[move.id.index].time.start == move.start
       :all(moves) => has_made(old @plan, @plan, moves) and @request == :save
     }
   } else {
@@ -395,14 +393,16 @@ fn App.put_back(edit self, moves: [Move]) {
 fn App.apply(edit self, move: Move) {
   @proposal = none
   before = @plan.total_shortage()
-  @plan.move_break(move.lane, move.index, move.start) catch _ { panic("the time was allowed") }
-  (@lane, @quarter) = (move.lane, move.start)
-  @moved_breaks.push_unique((move.lane, move.index))
+  @plan.move_break(move.id.lane, move.id.index, move.start) catch _ {
+    panic("the time was allowed")
+  }
+
+  (@lane, @quarter) = (move.id.lane, move.start)
+  @moved_breaks.push_unique(move.id)
   @request = :save
 
-  kind = @agent().breaks[move.index].kind
   change = effect(@plan.total_shortage() - before)
-  @notice = "Moved {@agent().name}'s {kind.name} to {clock.label(move.start)}: {change}."
+  @notice = "Moved {@break_name(move.id)} to {clock.label(move.start)}: {change}."
 }
 
 // Either the plan is as it was, or just one break has moved, to the cursor, and a save is asked

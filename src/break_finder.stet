@@ -27,7 +27,7 @@ pub fn BreakFinder.new(agents: [Agent]) -> BreakFinder {
   BreakFinder { ids }
 }
 
-// Returns the break that has the same agent, kind and start as that one.
-pub fn BreakFinder.find(self, owner: Agent, index: Size) -> BreakId? {
-  @ids.get(describe(owner, index))
+// Returns the break that has the same agent, kind and start as that one of `others`.
+pub fn BreakFinder.find(self, others: [Agent], id: BreakId) -> BreakId? {
+  @ids.get(describe(others[id.lane], id.index))
 }

@@ -5,7 +5,7 @@ import ./app { App }
 import ./clock { Quarter, Span }
 import ./cover { Coverage }
 import ./language { Language }
-import ./plan { Activity }
+import ./plan { Activity, BreakId }
 
 // These are the ruler, the dividing line and a row for each language.
 pub const rows_besides_lanes = 5
@@ -114,7 +114,8 @@ fn draw_lane(edit frame: Frame, row: Size, layout: Layout, app: App, lane: Size)
       :calls(line) => (line.letter, stroke, line_style(line))
       :away(index) => {
         kind = app.plan.agents[lane].breaks[index].kind
-        letter = if app.pins.has((lane, index)) { pinned_letter(kind) } else { kind.letter }
+        is_pinned = app.pins.has(BreakId { lane, index })
+        letter = if is_pinned { pinned_letter(kind) } else { kind.letter }
         (letter, letter, break_style(kind))
       }
     }

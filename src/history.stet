@@ -11,7 +11,7 @@ pub type Undo = one(Move) | all(List<Move>)
 pub data History {
   agents: List<Agent> = [],
   undo_moves: List<Undo> = [],
-  moved_breaks: List<(Size, Size)> = [],
+  moved_breaks: List<BreakId> = [],
 }
 
 // Returns none unless these have the same shifts and breaks, in any order, since otherwise an undo
@@ -26,22 +26,19 @@ pub fn History.carried_to(self, agents: [Agent]) -> History? {
       :one(move) => Undo.one(@carried_move(move, agents, finder))
       :all(moves) => Undo.all(moves.map(move => @carried_move(move, agents, finder)))
     }),
-    moved_breaks: @moved_breaks.map(((lane, index)) => {
-      id = @new_id(lane, index, finder)
-      (id.lane, id.index)
-    }),
+    moved_breaks: @moved_breaks.map(id => @new_id(id, finder)),
   }
 }
 
-fn History.new_id(self, lane: Size, index: Size, finder: BreakFinder) -> BreakId {
-  finder.find(@agents[lane], index) else panic("the timetables are the same")
+fn History.new_id(self, id: BreakId, finder: BreakFinder) -> BreakId {
+  finder.find(@agents, id) else panic("the timetables are the same")
 }
 
 // The needs may now begin on the other side of midnight, from which quarter hours are counted.
 fn History.carried_move(self, move: Move, agents: [Agent], finder: BreakFinder) -> Move {
-  id = @new_id(move.lane, move.index, finder)
-  offset = agents[id.lane].shift.start - @agents[move.lane].shift.start
-  Move { lane: id.lane, index: id.index, start: move.start + offset }
+  id = @new_id(move.id, finder)
+  offset = agents[id.lane].shift.start - @agents[move.id.lane].shift.start
+  Move { id, start: move.start + offset }
 }
 
 // An agent's times on the clock, with the part of the shift that each break may be in. Unlike the

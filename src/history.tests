@@ -99,9 +99,9 @@ fn with_rows_shuffled(text: Str, seed: u64) -> Text {
 
 // Names each pinned break, as in "Mona's meal at 12:00".
 fn pinned_breaks(app: App) -> Set<Text> {
-  Set.of(app.pins.map(((lane, index)) => {
-    pause = app.plan.agents[lane].breaks[index]
-    "{app.plan.agents[lane].name}'s {pause.kind.name} at {clock.label(pause.time.start)}"
+  Set.of(app.pins.map(id => {
+    pause = app.plan.break_of(id)
+    "{app.plan.agents[id.lane].name}'s {pause.kind.name} at {clock.label(pause.time.start)}"
   }))
 }
 

@@ -5,7 +5,7 @@ import ./agent { Agent, Break, Kind }
 import ./clock { Span }
 import ./language { Language, Languages, Need }
 import ./needs { Needs }
-import ./plan { Plan }
+import ./plan { BreakId, Plan }
 import ./proposal_rules { Scope }
 
 // When each lane's breaks start.
@@ -61,7 +61,7 @@ pub fn is_fair_to(day: Plan, scope: Scope, lane: Size, starts: [Int]) -> Bool {
   for index, pause in owner.breaks {
     (was, start, end) = (pause.time.start, starts[index], starts[index] + pause.time.length())
     if start == was { continue }
-    if scope.pins.has((lane, index)) or was < scope.earliest or start < scope.earliest {
+    if scope.pins.has(BreakId { lane, index }) or was < scope.earliest or start < scope.earliest {
       return false
     }
 
@@ -133,7 +133,7 @@ pub fn tight_day(seed: u64) -> (Plan, Scope) {
   var agents = List<Agent>(), scope = Scope {}
   for lane in 0..1 + rng.below(5) {
     agents.push(draw_agent(edit rng, "Agent {lane}", hours, line_count))
-    if rng.below(4) == 0 { scope.pins.add((lane, rng.below(3))) }
+    if rng.below(4) == 0 { scope.pins.add(BreakId { lane, index: rng.below(3) }) }
   }
 
   if rng.below(4) == 0 { scope.earliest = hours.start + rng.below(hours.length()) }

@@ -227,33 +227,33 @@ fn Plan.without_breaks(self) -> Plan {
   Plan.new(@needs, @agents.map(each => Agent.new(each.name, each.speaks, each.shift)))
 }
 
-// Returns how much more is unmet in that quarter hour without the agent than with them, whether or
+// Returns how much more is unmet in that quarter hour without the lane than with them, whether or
 // not they have a break then.
-pub fn Plan.cost_of_absence(self, agent: Size, quarter: Quarter) -> Int {
-  require agent < @agents.size, @hours().has(quarter)
+pub fn Plan.cost_of_absence(self, lane: Size, quarter: Quarter) -> Int {
+  require lane < @agents.size, @hours().has(quarter)
 
-  claim result == absence_cost(@needs, @agents, agent, quarter)
+  claim result == absence_cost(@needs, @agents, lane, quarter)
 
-  @shortage_if(agent, language.no_languages, quarter)
-    - @shortage_if(agent, @agents[agent].speaks, quarter)
+  @shortage_if(lane, language.no_languages, quarter)
+    - @shortage_if(lane, @agents[lane].speaks, quarter)
 }
 
-pub spec fn absence_cost(needs: Needs, agents: [Agent], agent: Int, quarter: Int) -> Int {
-  owner = agents.get(agent) else return 0
+pub spec fn absence_cost(needs: Needs, agents: [Agent], lane: Int, quarter: Int) -> Int {
+  owner = agents.get(lane) else return 0
   need = needs.by_quarter.get(quarter - needs.hours.start) else return 0
   speaks = on_duty(agents, quarter)
-  cover.least_unmet(speaks.with_item_at(agent, language.no_languages), need)
-    - cover.least_unmet(speaks.with_item_at(agent, owner.speaks), need)
+  cover.least_unmet(speaks.with_item_at(lane, language.no_languages), need)
+    - cover.least_unmet(speaks.with_item_at(lane, owner.speaks), need)
 }
 
-fn Plan.shortage_if(self, agent: Size, answers: Languages, quarter: Quarter) -> Int {
-  require agent < @agents.size, @hours().has(quarter)
+fn Plan.shortage_if(self, lane: Size, answers: Languages, quarter: Quarter) -> Int {
+  require lane < @agents.size, @hours().has(quarter)
 
   claim result
-    == cover.least_unmet(on_duty(@agents, quarter).with_item_at(agent, answers), @needs.at(quarter))
+    == cover.least_unmet(on_duty(@agents, quarter).with_item_at(lane, answers), @needs.at(quarter))
 
   var speaks = speakers(@agents, quarter)
-  speaks[agent] = answers
+  speaks[lane] = answers
   need = @needs.at(quarter)
   Coverage.of(need, cover.assign(speaks, need, @lines_at(quarter))).total_shortage()
 }
@@ -261,15 +261,15 @@ fn Plan.shortage_if(self, agent: Size, answers: Languages, quarter: Quarter) -> 
 // `away` has the index of the agent's break.
 pub type Activity = off | away(Size) | calls(Language)
 
-pub fn Plan.activity(self, agent: Size, quarter: Quarter) -> Activity {
-  require agent < @agents.size, @hours().has(quarter)
+pub fn Plan.activity(self, lane: Size, quarter: Quarter) -> Activity {
+  require lane < @agents.size, @hours().has(quarter)
 
   claim every line: Language {
-    (result == :calls(line)) == (@lines_at(quarter)[agent] == line)
+    (result == :calls(line)) == (@lines_at(quarter)[lane] == line)
   }
 
   // A break is shown for just as long as it lasts, and the rest of the shift is calls.
-  spec owner = @agents[agent]
+  spec owner = @agents[lane]
   claim every index, pause in owner.breaks {
     (result == :away(index)) == (pause.time.start <= quarter < pause.time.end)
   }
@@ -279,28 +279,33 @@ pub fn Plan.activity(self, agent: Size, quarter: Quarter) -> Activity {
       and (result is :off) == (quarter < owner.shift.start or owner.shift.end <= quarter)
   }
 
-  if @lines_at(quarter)[agent] is some(line) { return :calls(line) }
-  if @agents[agent].break_at(quarter) is some(index) { :away(index) } else { :off }
+  if @lines_at(quarter)[lane] is some(line) { return :calls(line) }
+  if @agents[lane].break_at(quarter) is some(index) { :away(index) } else { :off }
 }
 
 // Moves a break if the rules allow it, and reassigns everyone to cover what they can.
-pub fn Plan.move_break(edit self, agent: Size, index: Size, start: Quarter) {
-  require agent < @agents.size, index < @agents[agent].breaks.size
+pub fn Plan.move_break(edit self, lane: Size, index: Size, start: Quarter) {
+  require lane < @agents.size, index < @agents[lane].breaks.size
 
-  claim succeeds == has_room((old @agents)[agent], index, start)
+  claim succeeds == has_room((old @agents)[lane], index, start)
   claim if fails { self == old self }
-  claim if succeeds { is_moved((old @agents)[agent], @agents[agent], index, start) }
-  claim if succeeds { @agents[agent].breaks[index].time.start == start }
-  claim keeps_breaks((old @agents)[agent], @agents[agent])
+  claim if succeeds { is_moved((old @agents)[lane], @agents[lane], index, start) }
+  claim if succeeds { @agents[lane].breaks[index].time.start == start }
+  claim keeps_breaks((old @agents)[lane], @agents[lane])
   claim @needs == old @needs and @agents.size == old @agents.size
-  claim every other in 0..@agents.size { other == agent or @agents[other] == (old @agents)[other] }
+  claim every other in 0..@agents.size { other == lane or @agents[other] == (old @agents)[other] }
 
-  @agents[agent].move_break(index, start)
+  @agents[lane].move_break(index, start)
   @assignments = assign_day(@needs, @agents)
 }
 
-// A time for one of an agent's breaks.
-pub data Move { lane: Size, index: Size, start: Quarter }
+// One of an agent's breaks, wherever it's moved. A lane is the agent's position in the Plan.
+pub data BreakId { lane: Size, index: Size }
+
+pub fn Plan.break_of(self, id: BreakId) -> Break { @agents[id.lane].breaks[id.index] }
+
+// A time for a break.
+pub data Move { id: BreakId, start: Quarter }
 
 // Makes all of the moves at once, or none if the day that they'd leave breaks a rule.
 pub fn Plan.move_breaks(edit self, moves: [Move]) {
@@ -315,7 +320,7 @@ pub fn Plan.move_breaks(edit self, moves: [Move]) {
       }
     }
 
-    starts[move.lane][move.index] = move.start
+    starts[move.id.lane][move.id.index] = move.start
   }
 
   var agents = List<Agent>()
@@ -338,16 +343,11 @@ pub fn Plan.moves_back(self, moves: [Move]) -> List<Move> {
       }
     }
 
-    back.push(Move { ..move, start: @agents[move.lane].breaks[move.index].time.start })
+    back.push(Move { ..move, start: @break_of(move.id).time.start })
   }
 
   back
 }
-
-// One of an agent's breaks, wherever it's moved.
-pub data BreakId { lane: Size, index: Size }
-
-pub fn Plan.break_of(self, id: BreakId) -> Break { @agents[id.lane].breaks[id.index] }
 
 // The break that stops a swap, and why.
 pub data Misfit { id: BreakId, reason: Refusal }
@@ -376,7 +376,7 @@ fn Plan.half_of_swap(self, id: BreakId, other: BreakId) -> Move {
   }
 
   if refusal is some(reason) { fail Misfit { id, reason } }
-  Move { lane: id.lane, index: id.index, start }
+  Move { id, start }
 }
 
 pub spec fn can_swap(day: Plan, first: BreakId, second: BreakId) -> Bool {
@@ -430,7 +430,7 @@ pub spec fn has_made(before: Plan, after: Plan, moves: [Move]) -> Bool {
 // If a break has several moves, the last one counts.
 spec fn start_after(moves: [Move], lane: Int, index: Int, present: Int) -> Int {
   last = moves.last() else return present
-  if last.lane == lane and last.index == index { return last.start }
+  if last.id.lane == lane and last.id.index == index { return last.start }
   start_after(moves[..moves.size - 1], lane, index, present)
 }
 

@@ -1,11 +1,11 @@
 import ./office { small_plan }
 
-fn Plan.lane(self, agent: Size) -> Text {
+fn Plan.letters(self, lane: Size) -> Text {
   var letters = ""
   for quarter in @hours().start..@hours().end {
-    letters.add(match @activity(agent, quarter) {
+    letters.add(match @activity(lane, quarter) {
       :off => " "
-      :away(index) => @agents[agent].breaks[index].kind.letter
+      :away(index) => @agents[lane].breaks[index].kind.letter
       :calls(line) => line.letter
     })
   }
@@ -13,7 +13,7 @@ fn Plan.lane(self, agent: Size) -> Text {
   letters
 }
 
-fn Plan.lanes(self) -> List<Text> { List.filled_by(@agents.size, agent => @lane(agent)) }
+fn Plan.lanes(self) -> List<Text> { List.filled_by(@agents.size, lane => @letters(lane)) }
 
 test "a bilingual agent covers a colleague's meal" {
   plan = small_plan()
@@ -57,12 +57,16 @@ test "the day's shortage counts its first and last quarter hours, and the larges
   expect plan.total_shortage() == 1 + 2 * 4294967295
 }
 
+fn move_to(lane: Size, index: Size, start: Quarter) -> Move {
+  Move { id: BreakId { lane, index }, start }
+}
+
 test "breaks that can't be moved one at a time can trade places" {
   before = office.plan_from(office.roster_csv + "Mona,rest,12:00,12:15,,,,", office.needs_csv)
   var plan = copy before
   expect plan.move_break(0, 0, 48) fails :overlaps(_)
   expect plan.move_break(0, 1, 50) fails :overlaps(_)
-  plan.move_breaks([Move { lane: 0, index: 0, start: 48 }, Move { lane: 0, index: 1, start: 50 }])
+  plan.move_breaks([move_to(0, 0, 48), move_to(0, 1, 50)])
   expect plan.lanes()[..2] == ["mmrFFFFF", "FFFAAAAA"]
 }
 
@@ -70,10 +74,7 @@ test "if one of several moves doesn't fit, none is made" {
   before = office.plan_from(office.roster_csv + "Omar,rest,12:00,12:15,,,,", office.needs_csv)
   (index, start) = each((0, 54), (1, 52), (1, 55), (1, 47), (1, 288))
   var plan = copy before
-  expect plan.move_breaks([
-    Move { lane: 0, index: 0, start: 54 },
-    Move { lane: 2, index, start },
-  ]) fails _
+  expect plan.move_breaks([move_to(0, 0, 54), move_to(2, index, start)]) fails _
   expect plan == before
 }
 

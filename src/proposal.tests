@@ -4,11 +4,12 @@ import ./language { Need }
 import ./model { Starts }
 import ./needs { Needs }
 import ./office { pair_needs, pair_roster }
+import ./plan { BreakId }
 
 fn summary(day: Plan, scope: Scope = Scope {}) -> Text {
   found = find(day, scope) else return "nothing"
   moves = found.moves.map(move => {
-    "{day.agents[move.lane].breaks[move.index].kind.name} {clock.label(move.start)}"
+    "{day.break_of(move.id).kind.name} {clock.label(move.start)}"
   })
 
   "{moves.join(", ")}: {clock.minutes(found.plan.total_shortage())}"
@@ -79,7 +80,7 @@ fn every_move(day: Plan) -> List<Move> {
   for lane, owner in day.agents {
     for index, pause in owner.breaks {
       for start in owner.shift.start..=owner.shift.end - pause.time.length() {
-        moves.push(Move { lane, index, start })
+        moves.push(Move { id: BreakId { lane, index }, start })
       }
     }
   }
@@ -88,7 +89,7 @@ fn every_move(day: Plan) -> List<Move> {
 }
 
 fn after(take starts: Starts, move: Move) -> Starts {
-  starts[move.lane][move.index] = move.start
+  starts[move.id.lane][move.id.index] = move.start
   starts
 }
 
@@ -104,8 +105,9 @@ fn expect_good_proposal(day: Plan, scope: Scope) {
   for lane, owner in day.agents {
     for index, pause in owner.breaks {
       if starts[lane][index] == pause.time.start { continue }
-      moved.push((lane, pause.time.start, Move { lane, index, start: starts[lane][index] }))
-      back = after(starts, Move { lane, index, start: pause.time.start })
+      id = BreakId { lane, index }
+      moved.push((lane, pause.time.start, Move { id, start: starts[lane][index] }))
+      back = after(starts, Move { id, start: pause.time.start })
       expect not model.is_allowed(day, scope, back) or model.shortage(day, back) > left
     }
   }
@@ -121,11 +123,11 @@ fn better_retiming(day: Plan, scope: Scope, starts: Starts) -> (Move, Move)? {
   moves = every_move(day)
   for at, first in moves {
     halfway = after(starts, first)
-    is_fair = model.is_fair_to(day, scope, first.lane, halfway[first.lane])
+    is_fair = model.is_fair_to(day, scope, first.id.lane, halfway[first.id.lane])
     for second in moves[at..] {
-      if not is_fair and second.lane != first.lane { break }
+      if not is_fair and second.id.lane != first.id.lane { break }
       tried = after(halfway, second)
-      if model.is_fair_to(day, scope, second.lane, tried[second.lane])
+      if model.is_fair_to(day, scope, second.id.lane, tried[second.id.lane])
           and model.shortage(day, tried) < left
           and model.keeps_speakers(day, tried) {
         return (first, second)

@@ -2,11 +2,10 @@
 import ./agent { Agent, Break, is_free, is_retimed }
 import ./clock { Quarter, Span }
 import ./language { Language }
-import ./plan { Plan }
+import ./plan { BreakId, Plan }
 
-// What the team leader wants left alone. `pins` has each pinned break's lane and index, and no
-// break is moved from or to a time before `earliest`.
-pub data Scope { pins: Set<(Size, Size)> = Set(), earliest: Quarter = 0 }
+// What the team leader wants left alone. No break is moved from or to a time before `earliest`.
+pub data Scope { pins: Set<BreakId> = Set(), earliest: Quarter = 0 }
 
 // These are in quarter hours.
 const furthest_move = 6
@@ -16,11 +15,11 @@ pub const meal_spacing = 4
 pub fn is_meal_or_rest(pause: Break) -> Bool { pause.kind is :meal | :rest }
 
 // Whether a break may be moved to that time, leaving aside the other breaks and the needs.
-pub fn Scope.lets_move(self, lane: Size, owner: Agent, index: Size, time: Span) -> Bool {
-  require index < owner.breaks.size
+pub fn Scope.lets_move(self, owner: Agent, id: BreakId, time: Span) -> Bool {
+  require id.index < owner.breaks.size
 
-  pause = owner.breaks[index]
-  if @pins.has((lane, index)) or min(pause.time.start, time.start) < @earliest { return false }
+  pause = owner.breaks[id.index]
+  if @pins.has(id) or min(pause.time.start, time.start) < @earliest { return false }
   if pause.window is some(window) { return window.contains(time) and owner.shift.contains(time) }
 
   margin = if is_meal_or_rest(pause) { shift_margin } else { 0 }
@@ -57,7 +56,7 @@ fn Scope.allows_lane(self, lane: Size, before: Agent, after: Agent) -> Bool {
 
   for index, pause in after.breaks {
     if pause.time == before.breaks[index].time { continue }
-    if not @lets_move(lane, before, index, pause.time) { return false }
+    if not @lets_move(before, BreakId { lane, index }, pause.time) { return false }
     for position, other in after.breaks {
       gap = max(other.time.start - pause.time.end, pause.time.start - other.time.end)
       if position != index
@@ -108,7 +107,7 @@ spec fn is_spoken(agents: [Agent], quarter: Int, line: Language) -> Bool {
 spec fn keeps_lane_rules(scope: Scope, lane: Size, before: Agent, after: Agent) -> Bool {
   after.breaks.size == before.breaks.size and every index: Size {
     if index < after.breaks.size and after.breaks[index].time != before.breaks[index].time {
-      not scope.pins.has((lane, index))
+      not scope.pins.has(BreakId { lane, index })
         and before.breaks[index].time.start >= scope.earliest
         and after.breaks[index].time.start >= scope.earliest
         and is_fair_move(before.breaks[index].time, after, index)

@@ -7,14 +7,13 @@ test "a day is allowed just when the model allows it" (seed: u64, first_steps: B
   for lane, owner in day.agents {
     for index in 0..owner.breaks.size {
       step = Move {
-        lane,
-        index: 0,
+        id: BreakId { lane, index: 0 },
         start: owner.breaks[0].time.start + if first_steps { 1 } else { 0 },
       }
 
       for start in owner.shift.start..owner.shift.end {
         var after = copy day
-        after.move_breaks([step, Move { lane, index, start }]) catch _ { continue }
+        after.move_breaks([step, Move { id: BreakId { lane, index }, start }]) catch _ { continue }
         expect scope.allows(day, after) == model.is_allowed(day, scope, model.starts_of(after))
       }
     }

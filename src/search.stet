@@ -5,7 +5,7 @@
 import ./agent { Agent }
 import ./clock { Quarter, Span }
 import ./language { Languages }
-import ./plan { Move, Plan }
+import ./plan { BreakId, Move, Plan }
 import ./proposal_rules { Scope, is_meal_or_rest, meal_spacing }
 import ./tally { Tally }
 
@@ -22,12 +22,12 @@ data Piece {
   choices: List<Span>,
 }
 
-fn Piece.of(scope: Scope, lane: Size, owner: Agent, index: Size) -> Piece {
-  pause = owner.breaks[index]
+fn Piece.of(scope: Scope, owner: Agent, id: BreakId) -> Piece {
+  pause = owner.breaks[id.index]
   var choices = List<Span>()
   for start in owner.shift.start..=owner.shift.end - pause.time.length() {
     time = Span { start, end: start + pause.time.length() }
-    if time == pause.time or scope.lets_move(lane, owner, index, time) { choices.push(time) }
+    if time == pause.time or scope.lets_move(owner, id, time) { choices.push(time) }
   }
 
   Piece {
@@ -55,12 +55,14 @@ fn Piece.score(self, time: Span, cost: Int) -> Score {
 
 type Search { tally: Tally, lanes: List<List<Piece>> }
 
+fn Search.piece(self, id: BreakId) -> edit Piece { @lanes[id.lane][id.index] }
+
 // Returns the moves in lane order, and then by old time. There are none unless they help.
 pub fn find_moves(day: Plan, scope: Scope) -> List<Move> {
   lanes = List.filled_by(day.agents.size, lane => {
     List.filled_by(
       day.agents[lane].breaks.size,
-      index => Piece.of(scope, lane, day.agents[lane], index),
+      index => Piece.of(scope, day.agents[lane], BreakId { lane, index }),
     )
   })
 
@@ -70,19 +72,21 @@ pub fn find_moves(day: Plan, scope: Scope) -> List<Move> {
   var moves = List<Move>()
   for lane, pieces in search.lanes {
     for index, piece in pieces {
-      if piece.time != piece.home { moves.push(Move { lane, index, start: piece.time.start }) }
+      if piece.time != piece.home {
+        moves.push(Move { id: BreakId { lane, index }, start: piece.time.start })
+      }
     }
   }
 
-  moves.sorted_by(move => (move.lane, search.lanes[move.lane][move.index].home.start))
+  moves.sorted_by(move => (move.id.lane, search.piece(move.id).home.start))
 }
 
 // Whether a break at that time would be clear of its owner's others, apart from one that's moving
 // too.
-fn Search.has_room(self, lane: Size, index: Size, time: Span, ignoring: Size? = none) -> Bool {
-  for position, other in @lanes[lane] {
-    if position == index or ignoring == position { continue }
-    if not can_share_lane(@lanes[lane][index], time, other, other.time) { return false }
+fn Search.has_room(self, id: BreakId, time: Span, ignoring: Size? = none) -> Bool {
+  for index, other in @lanes[id.lane] {
+    if index == id.index or ignoring == index { continue }
+    if not can_share_lane(@piece(id), time, other, other.time) { return false }
   }
 
   true
@@ -98,22 +102,22 @@ fn Search.improve_singles(edit self) -> Bool {
   var has_improved = false
   for lane in 0..@lanes.size {
     for index in 0..@lanes[lane].size {
-      if @improve_single(lane, index) { has_improved = true }
+      if @improve_single(BreakId { lane, index }) { has_improved = true }
     }
   }
 
   has_improved
 }
 
-fn Search.improve_single(edit self, lane: Size, index: Size) -> Bool {
-  piece = @lanes[lane][index]
+fn Search.improve_single(edit self, id: BreakId) -> Bool {
+  piece = @piece(id)
   @tally.bring_back(piece.speaks, piece.time)
   var best = piece.time, least = piece.score(piece.time, @present_cost(piece.speaks, piece.time))
   for time in piece.choices {
     score = piece.score(time, @tally.cost(piece.speaks, time) else continue)
-    if score < least and @has_room(lane, index, time) { (best, least) = (time, score) }
+    if score < least and @has_room(id, time) { (best, least) = (time, score) }
   }
 
   @tally.send_away(piece.speaks, best)
-  replace(edit @lanes[lane][index].time, best) != best
+  replace(edit @piece(id).time, best) != best
 }

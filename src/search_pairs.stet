@@ -6,7 +6,9 @@ fn Search.improve_own_pairs(edit self) -> Bool {
   for lane in 0..@lanes.size {
     for second in 0..@lanes[lane].size {
       for first in 0..second {
-        if @improve_own_pair(lane, first, second) { has_improved = true }
+        if @improve_own_pair(BreakId { lane, index: first }, BreakId { lane, index: second }) {
+          has_improved = true
+        }
       }
     }
   }
@@ -15,8 +17,8 @@ fn Search.improve_own_pairs(edit self) -> Bool {
 }
 
 // Gives two of one agent's breaks their best times. They never overlap, so their costs add up.
-fn Search.improve_own_pair(edit self, lane: Size, first: Size, second: Size) -> Bool {
-  (a, b) = (@lanes[lane][first], @lanes[lane][second])
+fn Search.improve_own_pair(edit self, first: BreakId, second: BreakId) -> Bool {
+  (a, b) = (@piece(first), @piece(second))
   @tally.bring_back(a.speaks, a.time)
   @tally.bring_back(b.speaks, b.time)
   var best = (a.time, b.time)
@@ -25,8 +27,8 @@ fn Search.improve_own_pair(edit self, lane: Size, first: Size, second: Size) -> 
     b.score(b.time, @present_cost(b.speaks, b.time)),
   )
 
-  b_options = @options(lane, second, ignoring: first)
-  for (a_score, a_time) in @options(lane, first, ignoring: second) {
+  b_options = @options(second, ignoring: first.index)
+  for (a_score, a_time) in @options(first, ignoring: second.index) {
     for (b_score, b_time) in b_options {
       if total(a_score, b_score) >= least { break }
       if can_share_lane(a, a_time, b, b_time) {
@@ -38,17 +40,17 @@ fn Search.improve_own_pair(edit self, lane: Size, first: Size, second: Size) -> 
   @tally.send_away(a.speaks, best.0)
   @tally.send_away(b.speaks, best.1)
   has_improved = best != (a.time, b.time)
-  (@lanes[lane][first].time, @lanes[lane][second].time) = best
+  (@piece(first).time, @piece(second).time) = best
   has_improved
 }
 
 fn total(a: Score, b: Score) -> Score { (a.0 + b.0, a.1 + b.1, a.2 + b.2) }
 
 // The times for a break that's been taken out of the tally, best first.
-fn Search.options(self, lane: Size, index: Size, ignoring: Size) -> List<(Score, Span)> {
-  piece = @lanes[lane][index]
+fn Search.options(self, id: BreakId, ignoring: Size) -> List<(Score, Span)> {
+  piece = @piece(id)
   piece.choices
-    .filter(time => @has_room(lane, index, time, ignoring))
+    .filter(time => @has_room(id, time, ignoring))
     .filter_map(time => (piece.score(time, try @tally.cost(piece.speaks, time)), time))
     .sorted_by(option => option.0)
 }
@@ -58,30 +60,27 @@ fn Search.options(self, lane: Size, index: Size, ignoring: Size) -> List<(Score,
 data Bunch {
   speaks: Languages,
   time: Span,
-  // Each one's lane and index.
-  members: List<(Size, Size)>,
+  members: List<BreakId>,
   // The other times that any of them could go to, in order.
   choices: List<Span>,
 }
 
 // Leaves out the breaks that aren't at that time any more.
-fn Search.bunch(self, speaks: Languages, time: Span, breaks: [(Size, Size)]) -> Bunch {
-  members = breaks.filter(((lane, index)) => @lanes[lane][index].time == time)
+fn Search.bunch(self, speaks: Languages, time: Span, breaks: [BreakId]) -> Bunch {
+  members = breaks.filter(id => @piece(id).time == time)
   var choices = Set<Span>()
-  for (lane, index) in members {
-    choices.extend(
-      @lanes[lane][index].choices.filter(to => to != time and @has_room(lane, index, to))
-    )
+  for id in members {
+    choices.extend(@piece(id).choices.filter(to => to != time and @has_room(id, to)))
   }
 
   Bunch { speaks, time, members, choices: choices.into_list().sorted_by(to => to.start) }
 }
 
 fn Search.bunches(self) -> List<Bunch> {
-  var alike = Map<(Languages, Span), List<(Size, Size)>>()
+  var alike = Map<(Languages, Span), List<BreakId>>()
   for lane, pieces in @lanes {
     for index, piece in pieces {
-      alike.get_or_insert((piece.speaks, piece.time), []).push((lane, index))
+      alike.get_or_insert((piece.speaks, piece.time), []).push(BreakId { lane, index })
     }
   }
 
@@ -140,13 +139,13 @@ fn Search.improve_exchange(edit self, a: Bunch, b: Bunch) -> Bool {
   @tally.send_away(b.speaks, found?.b_time else b.time)
 
   exchange = found else return false
-  @lanes[exchange.a.0][exchange.a.1].time = exchange.a_time
-  @lanes[exchange.b.0][exchange.b.1].time = exchange.b_time
+  @piece(exchange.a).time = exchange.a_time
+  @piece(exchange.b).time = exchange.b_time
   true
 }
 
-// Two breaks, each as its lane and index, and their new times.
-data Exchange { a: (Size, Size), a_time: Span, b: (Size, Size), b_time: Span }
+// Two breaks, and their new times.
+data Exchange { a: BreakId, a_time: Span, b: BreakId, b_time: Span }
 
 // With a break of each bunch out of the tally, finds the times for them that cost least together.
 fn Search.best_exchange(edit self, a: Bunch, b: Bunch, below: Int) -> Exchange? {
@@ -180,15 +179,13 @@ fn Search.best_exchange(edit self, a: Bunch, b: Bunch, below: Int) -> Exchange? 
 fn Search.exchange(self, a: Bunch, a_time: Span, b: Bunch, b_time: Span) -> Exchange? {
   b_takers = @takers(b, b_time)
   for first in @takers(a, a_time) {
-    second = b_takers.first_where(each => each.0 != first.0) else continue
+    second = b_takers.first_where(each => each.lane != first.lane) else continue
     return Exchange { a: first, a_time, b: second, b_time }
   }
 
   none
 }
 
-fn Search.takers(self, bunch: Bunch, time: Span) -> List<(Size, Size)> {
-  bunch.members.filter(
-    ((lane, index)) => @lanes[lane][index].choices.has(time) and @has_room(lane, index, time)
-  )
+fn Search.takers(self, bunch: Bunch, time: Span) -> List<BreakId> {
+  bunch.members.filter(id => @piece(id).choices.has(time) and @has_room(id, time))
 }

@@ -7,6 +7,7 @@ import ./chart
 import ./clock
 import ./help
 import ./language { Language }
+import ./plan { BreakId }
 import ./proposal { Proposal }
 
 const bold = Style { bold: true }
@@ -129,8 +130,8 @@ fn show_proposal(app: App, offered: Proposal) {
       ui.separator()
       ui.scroll_list("moves", offered.moves.size, position => {
         move = offered.moves[position]
-        owner = app.plan.agents[move.lane]
-        pause = owner.breaks[move.index]
+        owner = app.plan.agents[move.id.lane]
+        pause = app.plan.break_of(move.id)
         ui.text(
           "{owner.name}: {pause.kind.name} {clock.label(pause.time.start)} to {clock.label(move.start)}"
         )
@@ -204,7 +205,7 @@ fn selection(app: App) -> Text {
     :calls(line) => "{line.title} calls"
     :away(index) => {
       pause = app.agent().breaks[index]
-      pin = if app.pins.has((app.lane, index)) { ", pinned" } else { "" }
+      pin = if app.pins.has(BreakId { lane: app.lane, index }) { ", pinned" } else { "" }
       "{pause.kind.name} {pause.time.text()}{pause.protection()}{pin}"
     }
   }
