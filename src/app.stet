@@ -3,7 +3,7 @@ import ./agent { Agent, Break, has_room }
 import ./bottleneck
 import ./break_finder { BreakFinder }
 import ./clock { Quarter }
-import ./history { History, Undo }
+import ./history { History }
 import ./offers { Offer }
 import ./plan { BreakId, Move, Plan, can_swap, has_made, is_moved, is_swapped }
 import ./proposal { Proposal, is_sound }
@@ -29,14 +29,13 @@ pub type App {
   pub save_problem: Text = "",
   // Work on the files that the last key called for, which is left to the caller.
   pub request: Request? = none,
-  // The moves that would take back those made so far, with the latest last.
-  undo_moves: List<Undo> = [],
-  // Each break that's been moved, even if that was undone.
-  moved_breaks: List<BreakId> = [],
-  // Those two as of the last save, to go back to if `r` drops the moves that came after it.
-  saved: History = History {},
+  history: History = History {},
+  // What to go back to if `r` drops the moves that came after the last save.
+  last_save: Snapshot = Snapshot {},
 }
   claim if @proposal is some(offered) { is_sound(offered, @plan) }
+
+data Snapshot { agents: List<Agent> = [], history: History = History {} }
 
 pub type Request = save | reload | print
 
@@ -55,8 +54,9 @@ pub fn App.new(take plan: Plan) -> App {
 pub fn App.replace_plan(edit self, take plan: Plan) -> List<Text> {
   require not plan.agents.is_empty()
 
-  kept = @history().carried_to(plan.agents) else @saved.carried_to(plan.agents) else History {}
-  (@undo_moves, @moved_breaks) = (kept.undo_moves, kept.moved_breaks)
+  @history = @history.carried(from: @plan.agents, to: plan.agents)
+    else @last_save.history.carried(from: @last_save.agents, to: plan.agents)
+    else History {}
 
   finder = BreakFinder.new(plan.agents)
   var unpinned = List<Text>()
@@ -74,19 +74,17 @@ pub fn App.replace_plan(edit self, take plan: Plan) -> List<Text> {
   unpinned
 }
 
-fn App.history(self) -> History {
-  History { agents: @plan.agents, undo_moves: @undo_moves, moved_breaks: @moved_breaks }
+// Call this after each save that succeeds.
+pub fn App.record_save(edit self) {
+  @last_save = Snapshot { agents: @plan.agents, history: @history }
 }
 
-// Call this after each save that succeeds.
-pub fn App.record_save(edit self) { @saved = @history() }
-
-pub fn App.has_moved(self) -> Bool { not @moved_breaks.is_empty() }
+pub fn App.has_moved(self) -> Bool { not @history.moved_breaks.is_empty() }
 
 // Names each break that's been moved here, and that another roster doesn't have at the same time.
 pub fn App.moves_missing_from(self, others: [Agent]) -> List<Text> {
   finder = BreakFinder.new(others)
-  @moved_breaks.filter_map(moved => {
+  @history.moved_breaks.filter_map(moved => {
     is_there = finder.find(@plan.agents, moved) is some(id)
       and others[id.lane].breaks[id.index].time.length() == @plan.break_of(moved).time.length()
     if is_there { return none }
@@ -236,7 +234,7 @@ pub fn App.take_offer(edit self, position: Size) {
 
 fn App.move_selected(edit self, index: Size, start: Quarter) {
   id = BreakId { lane: @lane, index }
-  @undo_moves.push(:one(Move { id, start: @plan.break_of(id).time.start }))
+  @history.undo_moves.push(:one(Move { id, start: @plan.break_of(id).time.start }))
   @apply(Move { id, start })
 }
 
@@ -255,8 +253,8 @@ pub fn App.mark_or_swap(edit self) {
         == @swap_notice(marked, chosen, @plan.total_shortage() - (old @plan).total_shortage())
       and @request == :save
       and @mark is none
-      and @undo_moves.last() is some(:all(back))
-      and @undo_moves == old @undo_moves + [:all(back)]
+      and @history.undo_moves.last() is some(:all(back))
+      and @history.undo_moves == old @history.undo_moves + [:all(back)]
       and has_made(@plan, old @plan, back)
   } else {
     identical(self, App { ..old self, mark: @mark, notice: @notice })
@@ -282,14 +280,10 @@ fn App.swap(edit self, first: BreakId, second: BreakId) {
   }
 
   @mark = none
-  @proposal = none
-  @undo_moves.push(:all(@plan.moves_back(moves)))
-
-  before = @plan.total_shortage()
-  @plan.move_breaks(moves) catch _ { panic("both breaks fit") }
-  for move in moves { @moved_breaks.push_unique(move.id) }
-  @request = :save
-  @notice = @swap_notice(first, second, @plan.total_shortage() - before)
+  @history.undo_moves.push(:all(@plan.moves_back(moves)))
+  change =
+    @change_day(moves, (edit day) => day.move_breaks(moves) catch _ { panic("both breaks fit") })
+  @notice = @swap_notice(first, second, change)
 }
 
 fn App.swap_notice(self, first: BreakId, second: BreakId, change: Int) -> Text {
@@ -298,7 +292,7 @@ fn App.swap_notice(self, first: BreakId, second: BreakId, change: Int) -> Text {
 
 // Opens a proposal for the whole day or for the rest of it, or says why there's none.
 pub fn App.propose(edit self, from_cursor: Bool) {
-  claim @plan == old @plan and @request == old @request and @undo_moves == old @undo_moves
+  claim @plan == old @plan and @request == old @request and identical(@history, old @history)
   claim if @proposal is some(offered) {
     offered.scope.pins == @pins and if from_cursor { offered.scope.earliest == @quarter }
   }
@@ -348,25 +342,24 @@ pub fn App.take_proposal(edit self) {
 
   // The history gains one step, which leads back to the whole day as it was.
   claim if old @proposal is not none {
-    @undo_moves.last() is some(:all(back))
-      and @undo_moves == old @undo_moves + [:all(back)]
+    @history.undo_moves.last() is some(:all(back))
+      and @history.undo_moves == old @history.undo_moves + [:all(back)]
       and has_made(@plan, old @plan, back)
   }
 
   taken = @proposal.take() else return
-  @undo_moves.push(:all(@plan.moves_back(taken.moves)))
+  @history.undo_moves.push(:all(@plan.moves_back(taken.moves)))
 
-  change = effect(taken.plan.total_shortage() - @plan.total_shortage())
-  @plan = taken.plan
-  for move in taken.moves { @moved_breaks.push_unique(move.id) }
-  @request = :save
-  @notice = "Moved {break_count(taken.moves)}: {change}."
+  // The proposal's day is already worked out, and swapping it in saves a copy.
+  var proposed = taken.plan
+  change = @change_day(taken.moves, (edit day) => swap(edit day, edit proposed))
+  @notice = "Moved {break_count(taken.moves)}: {effect(change)}."
 }
 
 pub fn App.undo(edit self) {
   // The latest step in the history is made whole, and is taken out of it.
-  claim if (old @undo_moves).last() is some(step) {
-    old @undo_moves == @undo_moves + [step] and match step {
+  claim if (old @history).undo_moves.last() is some(step) {
+    old @history.undo_moves == @history.undo_moves + [step] and match step {
       :one(move) => moves_at_most_one(old self, self)
         and @plan.agents[move.id.lane].breaks[move.id.index].time.start == move.start
       :all(moves) => has_made(old @plan, @plan, moves) and @request == :save
@@ -375,34 +368,41 @@ pub fn App.undo(edit self) {
     @plan == old @plan
   }
 
-  match @undo_moves.pop() else return @notice.add("There's nothing to undo.") {
+  match @history.undo_moves.pop() else return @notice.add("There's nothing to undo.") {
     :one(move) => @apply(move)
     :all(moves) => @put_back(moves)
   }
 }
 
 fn App.put_back(edit self, moves: [Move]) {
-  @proposal = none
-  before = @plan.total_shortage()
-  @plan.move_breaks(moves) catch _ { panic("the day was like that before") }
-  @request = :save
-  @notice = "Put back {break_count(moves)}: {effect(@plan.total_shortage() - before)}."
+  change = @change_day(moves, (edit day) => {
+    day.move_breaks(moves) catch _ { panic("the day was like that before") }
+  })
+
+  @notice = "Put back {break_count(moves)}: {effect(change)}."
 }
 
 // The cursor follows the break.
 fn App.apply(edit self, move: Move) {
-  @proposal = none
-  before = @plan.total_shortage()
-  @plan.move_break(move.id.lane, move.id.index, move.start) catch _ {
-    panic("the time was allowed")
-  }
+  change = @change_day([move], (edit day) => {
+    day.move_break(move.id.lane, move.id.index, move.start) catch _ {
+      panic("the time was allowed")
+    }
+  })
 
   (@lane, @quarter) = (move.id.lane, move.start)
-  @moved_breaks.push_unique(move.id)
-  @request = :save
+  @notice = "Moved {@break_name(move.id)} to {clock.label(move.start)}: {effect(change)}."
+}
 
-  change = effect(@plan.total_shortage() - before)
-  @notice = "Moved {@break_name(move.id)} to {clock.label(move.start)}: {change}."
+// Every move, swap, proposal and undo goes through here, with `make` to make those moves. Returns
+// the change in the day's shortage.
+fn App.change_day(edit self, moves: [Move], make: fn(edit Plan)) -> Int {
+  @proposal = none
+  before = @plan.total_shortage()
+  make(edit @plan)
+  for move in moves { @history.moved_breaks.add(move.id) }
+  @request = :save
+  @plan.total_shortage() - before
 }
 
 // Either the plan is as it was, or just one break has moved, to the cursor, and a save is asked

@@ -1,4 +1,5 @@
-// Carries the team leader's moves over to a roster that's been loaded again.
+// What the team leader has done to the day, and how that carries over to a roster that's been
+// loaded again.
 import ./agent { Agent, name_key }
 import ./break_finder { BreakFinder }
 import ./clock { Span }
@@ -7,38 +8,37 @@ import ./plan { BreakId, Move }
 // What one `u` does: take back a move by hand, or all of a swap's or a proposal's.
 pub type Undo = one(Move) | all(List<Move>)
 
-// The lanes, indexes and quarter hours are those of `agents`, which is the day that the moves left.
+// Its ids and quarter hours are those of the day that the moves left.
 pub data History {
-  agents: List<Agent> = [],
+  // The moves that would take back those made so far, with the latest last.
   undo_moves: List<Undo> = [],
-  moved_breaks: List<BreakId> = [],
+  // Each break that's been moved, even if that was undone, in the order of their first moves.
+  moved_breaks: Set<BreakId> = Set(),
 }
 
-// Returns none unless these have the same shifts and breaks, in any order, since otherwise an undo
-// might not fit.
-pub fn History.carried_to(self, agents: [Agent]) -> History? {
-  if agents.map(timetable).sorted() != @agents.map(timetable).sorted() { return none }
+// Returns the same history for another day's agents. It's none unless those have the same shifts
+// and breaks, in any order, since otherwise an undo might not fit.
+pub fn History.carried(self, from: [Agent], to: [Agent]) -> History? {
+  if to.map(timetable).sorted() != from.map(timetable).sorted() { return none }
 
-  finder = BreakFinder.new(agents)
+  finder = BreakFinder.new(to)
   History {
-    agents,
     undo_moves: @undo_moves.map(step => match step {
-      :one(move) => Undo.one(@carried_move(move, agents, finder))
-      :all(moves) => Undo.all(moves.map(move => @carried_move(move, agents, finder)))
+      :one(move) => Undo.one(carried_move(move, from, to, finder))
+      :all(moves) => Undo.all(moves.map(move => carried_move(move, from, to, finder)))
     }),
-    moved_breaks: @moved_breaks.map(id => @new_id(id, finder)),
+    moved_breaks: Set.of(@moved_breaks.map(id => carried_id(id, from, finder))),
   }
 }
 
-fn History.new_id(self, id: BreakId, finder: BreakFinder) -> BreakId {
-  finder.find(@agents, id) else panic("the timetables are the same")
+fn carried_id(id: BreakId, from: [Agent], finder: BreakFinder) -> BreakId {
+  finder.find(from, id) else panic("the timetables are the same")
 }
 
 // The needs may now begin on the other side of midnight, from which quarter hours are counted.
-fn History.carried_move(self, move: Move, agents: [Agent], finder: BreakFinder) -> Move {
-  id = @new_id(move.id, finder)
-  offset = agents[id.lane].shift.start - @agents[move.id.lane].shift.start
-  Move { id, start: move.start + offset }
+fn carried_move(move: Move, from: [Agent], to: [Agent], finder: BreakFinder) -> Move {
+  id = carried_id(move.id, from, finder)
+  Move { id, start: move.start + to[id.lane].shift.start - from[move.id.lane].shift.start }
 }
 
 // An agent's times on the clock, with the part of the shift that each break may be in. Unlike the
