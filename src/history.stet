@@ -1,8 +1,8 @@
 // What the team leader has done to the day, and how that carries over to a roster that's been
 // loaded again.
-import ./agent { Agent, name_key }
+import ./agent { Agent, Kind, name_key }
 import ./break_finder { BreakFinder }
-import ./clock { Span }
+import ./clock { Span, TimeOfDay, quarters_per_day }
 import ./plan { BreakId, Move }
 
 // What one `u` does: take back a move by hand, or all of a swap's or a proposal's.
@@ -19,7 +19,7 @@ pub data History {
 // Returns the same history for another day's agents. It's none unless those have the same shifts
 // and breaks, in any order, since otherwise an undo might not fit.
 pub fn History.carried(self, from: [Agent], to: [Agent]) -> History? {
-  if to.map(timetable).sorted() != from.map(timetable).sorted() { return none }
+  if timetables(to) != timetables(from) { return none }
 
   finder = BreakFinder.new(to)
   History {
@@ -41,15 +41,32 @@ fn carried_move(move: Move, from: [Agent], to: [Agent], finder: BreakFinder) -> 
   Move { id, start: move.start + to[id.lane].shift.start - from[move.id.lane].shift.start }
 }
 
-// An agent's times on the clock, with the part of the shift that each break may be in. Unlike the
-// Agent, this doesn't depend on the needs' hours, the rows' order, or the name's case and spaces.
-fn timetable(owner: Agent) -> List<Text> {
+// An agent's times on the clock. Unlike the Agent, this doesn't depend on the needs' hours or on
+// the order of the rows.
+data Timetable { shift: ClockSpan, breaks: List<TimedBreak> }
+
+// `allowed` is the part of the shift that the break may be in.
+data TimedBreak { kind: Kind, time: ClockSpan, allowed: ClockSpan }
+
+// A Span, on whichever day.
+data ClockSpan { start: TimeOfDay, length: Size }
+
+fn ClockSpan.of(span: Span) -> ClockSpan {
+  ClockSpan { start: span.start % quarters_per_day, length: span.length() }
+}
+
+fn Timetable.of(owner: Agent) -> Timetable {
   shift = owner.shift
   breaks = owner.breaks.map(pause => {
     window = pause.window else shift
     allowed = Span { start: max(window.start, shift.start), end: min(window.end, shift.end) }
-    "{pause.kind.name} {pause.time.text()} within {allowed.text()}"
+    TimedBreak { kind: pause.kind, time: ClockSpan.of(pause.time), allowed: ClockSpan.of(allowed) }
   })
 
-  ["{name_key(owner.name)} {shift.text()}"] + breaks.sorted()
+  Timetable { shift: ClockSpan.of(shift), breaks: breaks.sorted_by(pause => pause.time.start) }
+}
+
+// Two of these are equal whatever the order of the agents, or the case and spaces of their names.
+fn timetables(agents: [Agent]) -> Map<Text, Timetable> {
+  Map.of(agents, owner => (name_key(owner.name), Timetable.of(owner)))
 }

@@ -1,6 +1,5 @@
 // What the App keeps of her moves when it's given another roster, and which it finds missing there.
 import random
-import ./agent { Kind }
 import ./app { App }
 import ./office { Person, Spacing, needs_of, small_plan }
 import ./plan { Plan }
@@ -82,6 +81,9 @@ test "moves can't be undone once a shift, a break or a window has changed" {
     ("13:45,,,,", "13:45,,13:00,14:00,"),
     ("Karim,shift", "Mona,rest,12:15,12:30,,,,\nKarim,shift"),
     ("Mona,", "Muna,"),
+    ("Omar,shift,12:00,13:45", "Omar,shift,12:00,14:00"),
+    ("Omar,prayer", "Omar,rest"),
+    ("13:00,13:15,,", "13:00,13:30,,"),
   )
   var app = App.new(small_plan())
   _ = type_keys(edit app, "\t1")
