@@ -7,8 +7,11 @@ import ./needs { Needs }
 import ./plan { Plan }
 import ./roster { Roster }
 
-// Both texts are for the team leader to read, but the advice only applies while the screen is open.
-pub data Trouble { message: Text, advice: Text = "", is_outside_change: Bool = false }
+// The message is for the team leader to read.
+pub data Trouble { message: Text }
+
+// Why a save failed. Each has a message for the team leader.
+pub type NotSaved = outside_change(Text) | file_error(Text)
 
 pub data Paths { roster: Path, needs: Path }
 
@@ -62,32 +65,42 @@ pub fn Desk.agents_on_file(self, hours: Span) -> List<Agent> {
 
 pub fn Desk.roster_text(self, agents: [Agent]) -> Text { @roster.text_with(agents) }
 
-// Writes the moves to the roster file, unless it has just that text already, whoever wrote it.
+// Writes the moves to the roster file, unless that would overwrite somebody else's change.
 pub fn Desk.save(edit self, agents: [Agent]) {
   text = @roster_text(agents)
-  if @ours == [text] { return }
+  if not @has_anything_new(text) { return }
 
-  // A file that has the text is still synced if it can be, but counts as saved either way.
-  has_text = (read(@paths.roster) == text) catch _ { false }
-  io.update(@paths.roster, wait: save_wait, found => {
-    if not (found is some(bytes)
-        and (bytes == text.bytes or @ours.any(each => each.bytes == bytes))) {
-      fail Trouble {
-        message: "something else has changed {@paths.roster.display()}.",
-        advice: "Press r to load it and drop your unsaved moves, or q to quit and list them.",
-        is_outside_change: true,
-      }
-    }
-
-    copy text.bytes
-  }) catch io.Error(e) {
-    if not has_text {
+  // This is asked first, since a write that fails may leave the text there, but not on the disk.
+  was_there = @file_has(text)
+  @write(text) catch io.Error(e) {
+    if not was_there {
       @ours.push_unique(text)
-      fail Trouble { message: e.unquoted() }
+      fail NotSaved.file_error(e.unquoted())
     }
   }
 
   @ours = [text]
+}
+
+// With nothing new to save, the file isn't looked at, so it doesn't matter who has changed it.
+fn Desk.has_anything_new(self, text: Str) -> Bool { @ours != [text] }
+
+// If it has, the save succeeds even on a disk that takes no more, whoever wrote the text.
+fn Desk.file_has(self, text: Str) -> Bool {
+  (read(@paths.roster) == text) catch _ { false }
+}
+
+// Other copies of the program wait between the look at the file and the write.
+fn Desk.write(self, text: Str) {
+  io.update(@paths.roster, wait: save_wait, found => {
+    if found is some(bytes) and @may_replace(bytes, text) { return copy text.bytes }
+    fail NotSaved.outside_change("something else has changed {@paths.roster.display()}.")
+  })
+}
+
+// Nobody's work is lost if the file is as we left it, or if they wrote just what we would.
+fn Desk.may_replace(self, found: [u8], text: Str) -> Bool {
+  found == text.bytes or @ours.any(each => each.bytes == found)
 }
 
 // Reads both files again. If nobody else has changed the roster, moves that aren't saved are kept.

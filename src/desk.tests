@@ -80,7 +80,7 @@ test "a save is refused just if it would change what a colleague wrote" (writers
     } else if text == last_saved {
       files.save(day.agents)  // There's nothing to write.
     } else {
-      expect files.save(day.agents) fails Trouble { is_outside_change: true, .. }
+      expect files.save(day.agents) fails :outside_change(_)
     }
 
     expect Fs.files["roster.csv"] == on_file.bytes

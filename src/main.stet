@@ -10,7 +10,7 @@ import unicode
 import extra/term_ui as ui
 import ./app { App }
 import ./day_sheet
-import ./desk { Desk, Paths, Trouble }
+import ./desk { Desk, NotSaved, Paths, Trouble }
 import ./view
 
 // Plans the day's breaks, and checks that every language line stays covered.
@@ -33,8 +33,19 @@ type State { app: App, desk: Desk }
 
 fn State.save(edit self) {
   @app.save_problem.clear()
-  @desk.save(@app.plan.agents) catch e { return @app.save_problem.add("{e.message} {e.advice}") }
+  @desk.save(@app.plan.agents) catch reason { return @app.save_problem.add(with_advice(reason)) }
   @app.record_save()
+}
+
+// The advice only applies while the screen is open.
+fn with_advice(reason: NotSaved) -> Text {
+  (message, advice): (Text, Str) = match reason {
+    :file_error(why) => (why, "")
+    :outside_change(why) =>
+      (why, "Press r to load it and drop your unsaved moves, or q to quit and list them.")
+  }
+
+  "{message} {advice}"
 }
 
 fn State.reload(edit self) {
@@ -51,27 +62,30 @@ fn State.reload(edit self) {
   @save()
 }
 
-// Fails unless the roster file has every move. A spreadsheet may have saved an older copy over
-// them, and a colleague's version may have those that couldn't be saved in it.
-fn State.finish(edit self) {
-  @desk.save(@app.plan.agents) catch e {
-    if e.is_outside_change and @lost_moves_warning() is none { return }
-    fail Trouble { message: "it wasn't saved: {e.message}" }
-  }
+// Saves for the last time, and returns why her moves may be lost, or none if she can quit quietly.
+fn State.finish(edit self) -> Text? {
+  var not_saved: NotSaved? = none
+  @desk.save(@app.plan.agents) catch reason { not_saved = reason }
+  if not_saved is some(:file_error(message)) { return "it wasn't saved: {message}" }
 
-  if @lost_moves_warning() is some(message) { fail Trouble { message } }
+  // A colleague's roster may have the moves that couldn't be saved in it, and a spreadsheet may
+  // have saved an older copy over those that were.
+  match (@look_for_moves(), not_saved) {
+    (:all_there, _) => none
+    (_, some(:outside_change(message))) => "it wasn't saved: {message}"
+    (:missing(lost), _) => "something else has changed the file, which lacks {describe(lost)}"
+    (:unreadable(message), _) => "your moves can't be found in the file: {message}"
+  }
 }
 
-fn State.lost_moves_warning(self) -> Text? {
-  if not @app.has_moved() { return none }
+type MovesOnFile = all_there | missing(List<Text>) | unreadable(Text)
 
-  on_file = @desk.agents_on_file(@app.plan.hours()) catch e {
-    return "your moves can't be found in the file: {e.message}"
-  }
+fn State.look_for_moves(self) -> MovesOnFile {
+  if not @app.has_moved() { return :all_there }
 
+  on_file = @desk.agents_on_file(@app.plan.hours()) catch e { return :unreadable(e.message) }
   lost = @app.moves_missing_from(on_file)
-  if lost.is_empty() { return none }
-  "something else has changed the file, which lacks {describe(lost)}"
+  if lost.is_empty() { :all_there } else { :missing(lost) }
 }
 
 fn describe(lost: [Text]) -> Text { "{lost.size} of your moves: {first_few(lost)}" }
@@ -138,9 +152,9 @@ fn run(options: Options) -> u8 {
   var state = State { app: App.new(day), desk: files }
   ending = run_on_screen(edit state)
 
-  state.finish() catch e {
+  if state.finish() is some(warning) {
     print_roster(state.desk.roster_text(state.app.plan.agents))
-    fail Trouble { message: "the roster is printed above, since {e.message}" }
+    fail Trouble { message: "the roster is printed above, since {warning}" }
   }
 
   match ending {

@@ -59,6 +59,16 @@ test "moves that aren't saved are saved or printed, however the program is stopp
   })
 }
 
+test "q warns of a save that the disk refused, even if the file lacks no move" with scenarios {
+  (early, late) = ("Sara,rest,10:00,10:15,,,\n", "Sara,rest,14:00,14:15,,,\n")
+  in_office(() => {
+    app = open_lanes(first_copy + early + late, trio_needs)
+    fill_disk()
+    press(app, "\t\t\ts\ts", "Not saved")
+    expect_warning_at_exit(app, first_copy + late + early, "since it wasn't saved: roster.csv")
+  })
+}
+
 test "a change made elsewhere isn't overwritten, and the moves are printed instead" with scenarios {
   in_office(() => {
     app = open_lanes()
@@ -66,7 +76,11 @@ test "a change made elsewhere isn't overwritten, and the moves are printed inste
     write_file("roster.csv", theirs)
     press(app, "\t1", "Not saved: something else has changed roster.csv. Press r")
     expect read_file("roster.csv") == theirs
-    expect_warning_at_exit(app, roster_with_meal("13:15,13:45"), "it wasn't saved")
+    expect_warning_at_exit(
+      app,
+      roster_with_meal("13:15,13:45"),
+      "since it wasn't saved: something else has changed roster.csv.",
+    )
   })
 }
 
