@@ -2,24 +2,14 @@
 import ./agent { Agent }
 import ./clock { Quarter }
 import ./cover
-import ./language { Language, Languages }
+import ./language { Language, Languages, groups, overlap }
 import ./plan { Plan }
 
 // These lines together need more agents than there are available who speak any of their languages.
-pub data Bottleneck { lines: List<Language>, needed: Int, speakers: Size }
+pub data Bottleneck { lines: Languages, needed: Int, speakers: Size }
 
-// The smaller groups come first, so that a tie blames as few lines as it can.
-const groups: List<List<Language>> = [
-  [:arabic],
-  [:english],
-  [:french],
-  [:arabic, :english],
-  [:arabic, :french],
-  [:english, :french],
-  [:arabic, :english, :french],
-]
-
-// Returns the group of lines that lacks the most agents, or none if every line can be covered.
+// Returns the group of lines that lacks the most agents, or none if every line can be covered. In a
+// tie it's the earlier in `groups`, which blames as few lines as it can.
 pub fn find(day: Plan, quarter: Quarter) -> Bottleneck? {
   require day.hours().has(quarter)
 
@@ -35,22 +25,22 @@ pub fn find(day: Plan, quarter: Quarter) -> Bottleneck? {
   for at, lines in groups {
     invariant if worst is some(cause) {
       cause.needed - cause.speakers > 0 and any i in 0..at {
-        cause.needed - cause.speakers == cover.lack(speaks, need, group_of(groups[i]))
+        cause.needed - cause.speakers == cover.lack(speaks, need, groups[i])
       }
     }
 
     invariant every i in 0..at {
-      cover.lack(speaks, need, group_of(groups[i]))
+      cover.lack(speaks, need, groups[i])
         <= if worst is some(cause) { cause.needed - cause.speakers } else { 0 }
     }
 
     candidate = Bottleneck {
       lines,
-      needed: lines.sum(line => Int(need.at(line))),
+      needed: language.total_need(need, lines),
       speakers: count_speakers(day.agents, quarter, lines),
     }
 
-    prove candidate.needed - candidate.speakers == cover.lack(speaks, need, group_of(lines))
+    prove candidate.needed - candidate.speakers == cover.lack(speaks, need, lines)
 
     if candidate.lacking() > (worst?.lacking() else 0) { worst = candidate }
   }
@@ -58,27 +48,18 @@ pub fn find(day: Plan, quarter: Quarter) -> Bottleneck? {
   worst
 }
 
-spec fn group_of(lines: [Language]) -> Languages {
-  Languages { arabic: lines.has(:arabic), english: lines.has(:english), french: lines.has(:french) }
-}
+fn count_speakers(agents: [Agent], quarter: Quarter, lines: Languages) -> Size {
+  claim result == plan.on_duty(agents, quarter).count(each => cover.speaks_any(each, lines))
 
-fn count_speakers(agents: [Agent], quarter: Quarter, lines: [Language]) -> Size {
-  claim result
-    == plan.on_duty(agents, quarter).count(each => cover.speaks_any(each, group_of(lines)))
-
-  agents.count(each => each.is_available(quarter) and speaks_any(each, lines))
-}
-
-fn speaks_any(someone: Agent, lines: [Language]) -> Bool {
-  lines.any(line => someone.speaks.at(line))
+  agents.count(each => each.is_available(quarter) and overlap(each.speaks, lines))
 }
 
 fn Bottleneck.lacking(self) -> Int { @needed - @speakers }
 
-pub fn Bottleneck.is_eased_by(self, someone: Agent) -> Bool { speaks_any(someone, @lines) }
+pub fn Bottleneck.is_eased_by(self, someone: Agent) -> Bool { overlap(someone.speaks, @lines) }
 
 pub fn Bottleneck.text(self) -> Text {
-  (subject, object): (Text, Str) = match @lines {
+  (subject, object): (Text, Str) = match Language.all.filter(line => @lines.at(line)) {
     [only] => ("{only.title} needs", "it")
     [first, second] => ("{first.title} and {second.title} need", "either")
     else => ("The three lines need", "any of them")

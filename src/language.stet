@@ -29,3 +29,25 @@ pub const no_languages = Languages { arabic: false, english: false, french: fals
 pub fn those(passes: fn(Language) -> Bool) -> Languages {
   Languages { arabic: passes(:arabic), english: passes(:english), french: passes(:french) }
 }
+
+// Every group of lines. The smaller ones come first, and the first three are in the order of
+// Language.
+pub const groups = [
+  Languages { arabic: true, english: false, french: false },
+  Languages { arabic: false, english: true, french: false },
+  Languages { arabic: false, english: false, french: true },
+  Languages { arabic: true, english: true, french: false },
+  Languages { arabic: true, english: false, french: true },
+  Languages { arabic: false, english: true, french: true },
+  Languages { arabic: true, english: true, french: true },
+]
+
+// Whether any line is in both.
+pub fn overlap(a: Languages, b: Languages) -> Bool {
+  (a.arabic and b.arabic) or (a.english and b.english) or (a.french and b.french)
+}
+
+// How many agents those lines need in all.
+pub fn total_need(need: Need, group: Languages) -> Int {
+  Language.all.sum(line => if group.at(line) { Int(need.at(line)) } else { 0 })
+}

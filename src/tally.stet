@@ -2,20 +2,10 @@
 //
 // A quarter hour's shortage is the most that any group of lines lacks (cover.least_unmet). So one
 // more absence adds to it just if the agent speaks a language of a group that lacks that much.
+import arrays
 import ./clock { Quarter, Span }
-import ./language { Language, Languages, Need }
+import ./language { Language, Languages, Need, groups, overlap }
 import ./plan { Plan }
-
-// The first three are in the order of Language.
-const groups = [
-  Languages { arabic: true, english: false, french: false },
-  Languages { arabic: false, english: true, french: false },
-  Languages { arabic: false, english: false, french: true },
-  Languages { arabic: true, english: true, french: false },
-  Languages { arabic: true, english: false, french: true },
-  Languages { arabic: false, english: true, french: true },
-  Languages { arabic: true, english: true, french: true },
-]
 
 pub type Tally { opens: Quarter, slots: List<Slot> }
 
@@ -32,18 +22,19 @@ data Slot {
   last: Languages = language.no_languages,
 }
 
-fn overlap(a: Languages, b: Languages) -> Bool {
-  (a.arabic and b.arabic) or (a.english and b.english) or (a.french and b.french)
-}
-
 fn Slot.speakers(self, line: Language) -> Int { @need.at(line) - @lacks[Int(line)] }
 
+// Adds to the number of available agents who speak those languages. Call `refresh` afterwards.
 fn Slot.count(edit self, speaks: Languages, change: Int) {
-  var shortage = 0
   for at, group in groups {
     if overlap(speaks, group) { @lacks[at] -= change }
-    shortage = max(shortage, @lacks[at])
   }
+}
+
+// Works out `tight` and `last` from the other fields.
+fn Slot.refresh(edit self) {
+  var shortage = 0
+  for lack in @lacks { shortage = max(shortage, lack) }
 
   var tight = language.no_languages
   for at, group in groups {
@@ -59,18 +50,13 @@ fn Slot.count(edit self, speaks: Languages, change: Int) {
 pub fn Tally.of(day: Plan) -> Tally {
   var slots = List<Slot>()
   for at, need in day.needs.by_quarter {
-    var slot = Slot { need, lacks: [0; 7] }
-    for position, group in groups {
-      slot.lacks[position] =
-        Language.all.sum(line => if group.at(line) { Int(need.at(line)) } else { 0 })
-    }
-
+    var slot = Slot { need, lacks: arrays.map(groups, group => language.total_need(need, group)) }
     for each in day.agents {
       if each.is_available(day.hours().start + at) { slot.count(each.speaks, 1) }
     }
 
     slot.guarded = language.those(line => need.at(line) > 0 and slot.speakers(line) > 0)
-    slot.count(language.no_languages, 0)
+    slot.refresh()
     slots.push(slot)
   }
 
@@ -78,12 +64,15 @@ pub fn Tally.of(day: Plan) -> Tally {
 }
 
 // Counts an agent who was away then as available.
-pub fn Tally.bring_back(edit self, speaks: Languages, time: Span) {
-  for edit slot in @slots[time.start - @opens..time.end - @opens] { slot.count(speaks, 1) }
-}
+pub fn Tally.bring_back(edit self, speaks: Languages, time: Span) { @count(speaks, time, 1) }
 
-pub fn Tally.send_away(edit self, speaks: Languages, time: Span) {
-  for edit slot in @slots[time.start - @opens..time.end - @opens] { slot.count(speaks, -1) }
+pub fn Tally.send_away(edit self, speaks: Languages, time: Span) { @count(speaks, time, -1) }
+
+fn Tally.count(edit self, speaks: Languages, time: Span, change: Int) {
+  for edit slot in @slots[time.start - @opens..time.end - @opens] {
+    slot.count(speaks, change)
+    slot.refresh()
+  }
 }
 
 // Returns what sending an available agent away would add to the day's shortage, or none if it would
