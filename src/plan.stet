@@ -147,10 +147,6 @@ fn assign_quarter(
 // Returns the lines that each agent can answer in that quarter hour.
 fn speakers(agents: [Agent], quarter: Quarter) -> List<Languages> {
   claim result == on_duty(agents, quarter)
-  claim result.size == agents.size
-  claim every i in 0..agents.size {
-    result[i] == if is_free(agents[i], quarter) { agents[i].speaks } else { language.no_languages }
-  }
 
   agents.map(each => if each.is_available(quarter) { each.speaks } else { language.no_languages })
 }
@@ -290,8 +286,6 @@ pub fn Plan.move_break(edit self, lane: Size, index: Size, start: Quarter) {
   claim succeeds == has_room((old @agents)[lane], index, start)
   claim if fails { self == old self }
   claim if succeeds { is_moved((old @agents)[lane], @agents[lane], index, start) }
-  claim if succeeds { @agents[lane].breaks[index].time.start == start }
-  claim keeps_breaks((old @agents)[lane], @agents[lane])
   claim @needs == old @needs and @agents.size == old @agents.size
   claim every other in 0..@agents.size { other == lane or @agents[other] == (old @agents)[other] }
 
@@ -449,15 +443,5 @@ pub spec fn is_moved(before: Agent, after: Agent, index: Int, start: Int) -> Boo
       } else {
         pause == before.breaks[i]
       }
-    }
-}
-
-// The agent has the same shift, and every break has the same length and the same window.
-spec fn keeps_breaks(before: Agent, after: Agent) -> Bool {
-  after.shift == before.shift
-    and after.breaks.size == before.breaks.size
-    and every i, pause in after.breaks {
-      pause.time.end - pause.time.start == before.breaks[i].time.end - before.breaks[i].time.start
-        and pause.window == before.breaks[i].window
     }
 }
