@@ -1,5 +1,6 @@
 // Says why a shortage can't be filled. It counts speakers, and never looks at the assignment.
 import ./agent { Agent }
+import ./assignment { on_duty }
 import ./clock { Quarter }
 import ./cover
 import ./language { Language, Languages, groups, overlap }
@@ -20,7 +21,7 @@ pub fn find(day: Plan, quarter: Quarter) -> Bottleneck? {
   }
 
   need = day.needs.at(quarter)
-  spec speaks = plan.on_duty(day.agents, quarter)
+  spec speaks = on_duty(day.agents, quarter)
   var worst: Bottleneck? = none
   for at, lines in groups {
     invariant if worst is some(cause) {
@@ -49,7 +50,7 @@ pub fn find(day: Plan, quarter: Quarter) -> Bottleneck? {
 }
 
 fn count_speakers(agents: [Agent], quarter: Quarter, lines: Languages) -> Size {
-  claim result == plan.on_duty(agents, quarter).count(each => cover.speaks_any(each, lines))
+  claim result == on_duty(agents, quarter).count(each => cover.speaks_any(each, lines))
 
   agents.count(each => each.is_available(quarter) and overlap(each.speaks, lines))
 }

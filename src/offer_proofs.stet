@@ -96,12 +96,12 @@ proof fn one_quarter(
       + (if now.start <= quarter < now.end { cost } else { 0 })
       - (if was.start <= quarter < was.end { cost } else { 0 })
 
-  before = plan.on_duty(agents, quarter)
+  before = on_duty(agents, quarter)
   prove before == before.with_item_at(
     lane,
     if is_free(agents[lane], quarter) { moved.speaks } else { language.no_languages },
   )
-  prove plan.on_duty(agents.with_item_at(lane, moved), quarter) == before.with_item_at(
+  prove on_duty(agents.with_item_at(lane, moved), quarter) == before.with_item_at(
     lane,
     if is_free(moved, quarter) { moved.speaks } else { language.no_languages },
   )

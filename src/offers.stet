@@ -1,9 +1,10 @@
 // Other times for a break, and what each would do to the day's shortage.
 import ./agent { Agent, has_room, is_free }
+import ./assignment { least_unmet, least_unmet_all_day, on_duty }
 import ./clock { Quarter, Span }
 import ./language
 import ./needs { Needs }
-import ./plan { Plan, absence_cost, is_moved, least_unmet, least_unmet_all_day }
+import ./plan { Plan, absence_cost, is_moved }
 
 part offer_proofs
 

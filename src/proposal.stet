@@ -1,4 +1,5 @@
 // New times for the whole day, for the team leader to take or drop.
+import ./assignment { least_unmet_all_day }
 import ./plan { Move, Plan, has_made }
 import ./proposal_rules { Scope, keeps_rules }
 import ./search
@@ -28,6 +29,6 @@ pub fn find(day: Plan, scope: Scope) -> Proposal? {
 pub spec fn is_sound(offered: Proposal, day: Plan) -> Bool {
   has_made(day, offered.plan, offered.moves)
     and keeps_rules(offered.scope, day, offered.plan)
-    and plan.least_unmet_all_day(offered.plan.needs, offered.plan.agents)
-      < plan.least_unmet_all_day(day.needs, day.agents)
+    and least_unmet_all_day(offered.plan.needs, offered.plan.agents)
+      < least_unmet_all_day(day.needs, day.agents)
 }
