@@ -5,9 +5,10 @@ import ./break_finder { BreakFinder }
 import ./clock { Quarter }
 import ./history { History }
 import ./offers { Offer }
-import ./plan { BreakId, Move, Plan, can_swap, has_made, is_moved, is_swapped }
+import ./plan { BreakId, Move, Plan, has_made, is_moved }
 import ./proposal { Proposal, is_sound }
 import ./proposal_rules { Scope }
+import ./swaps { can_swap, is_swapped }
 
 // The cursor is on one quarter hour of one agent's lane.
 pub type App {
@@ -275,7 +276,7 @@ pub fn App.swap_question(self) -> Text? {
 
 // If the swap is refused, the mark stays, so that she can choose another break.
 fn App.swap(edit self, first: BreakId, second: BreakId) {
-  moves = @plan.swap_moves(first, second) catch misfit {
+  moves = swaps.moves(@plan, first, second) catch misfit {
     return @notice.add("Not swapped: {@break_name(misfit.id)} would be {misfit.reason.text()}.")
   }
 

@@ -1,3 +1,4 @@
+import ./absence
 import ./office { SmallDay, small_plan }
 
 expect find(small_plan(), 48) is none
@@ -20,7 +21,7 @@ test "it accounts for the whole shortage, and for who could ease it" (drawn: Sma
 
     for lane, someone in day.agents {
       if someone.is_available(quarter) { continue }
-      expect (cause?.is_eased_by(someone) else false) == (day.cost_of_absence(lane, quarter) > 0)
+      expect (cause?.is_eased_by(someone) else false) == (absence.cost(day, lane, quarter) > 0)
     }
   }
 }

@@ -1,10 +1,11 @@
 // Other times for a break, and what each would do to the day's shortage.
+import ./absence { absence_cost }
 import ./agent { Agent, has_room, is_free }
 import ./assignment { least_unmet, least_unmet_all_day, on_duty }
 import ./clock { Quarter, Span }
 import ./language
 import ./needs { Needs }
-import ./plan { Plan, absence_cost, is_moved }
+import ./plan { Plan, is_moved }
 
 part offer_proofs
 
@@ -39,7 +40,7 @@ pub fn for_break(day: Plan, lane: Size, index: Size) -> List<Offer> {
   (shift, now) = (owner.shift, owner.breaks[index].time)
 
   // The quarter hours don't affect each other's shortages, so a time costs the sum of its own.
-  costs = List.filled_by(shift.length(), at => day.cost_of_absence(lane, shift.start + at))
+  costs = List.filled_by(shift.length(), at => absence.cost(day, lane, shift.start + at))
   cost_now = costs[now.start - shift.start..now.end - shift.start].sum()
 
   var offers = List<Offer>()
