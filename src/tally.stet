@@ -3,6 +3,7 @@
 // A quarter hour's shortage is the most that any group of lines lacks (cover.least_unmet). So one
 // more absence adds to it just if the agent speaks a language of a group that lacks that much.
 import arrays
+import ./assignment
 import ./clock { Quarter, Span }
 import ./language { Language, Languages, Need, groups, overlap }
 import ./plan { Plan }
@@ -22,20 +23,34 @@ data Slot {
   last: Languages = language.no_languages,
 }
 
-fn Slot.speakers(self, line: Language) -> Int { @need.at(line) - @lacks[Int(line)] }
+// `on_duty` has the lines that each agent can answer then.
+fn Slot.of(need: Need, on_duty: [Languages]) -> Slot {
+  lacks = arrays.map(groups, group => {
+    language.total_need(need, group) - on_duty.count(speaks => overlap(speaks, group))
+  })
 
-// Adds to the number of available agents who speak those languages. Call `refresh` afterwards.
-fn Slot.count(edit self, speaks: Languages, change: Int) {
-  for at, group in groups {
-    if overlap(speaks, group) { @lacks[at] -= change }
-  }
+  var slot = Slot { need, lacks }
+  slot.guarded = language.those(line => need.at(line) > 0 and slot.speakers(line) > 0)
+  slot.refresh(shortage: max(lacks.max() else 0, 0))
+  slot
 }
 
-// Works out `tight` and `last` from the other fields.
-fn Slot.refresh(edit self) {
-  var shortage = 0
-  for lack in @lacks { shortage = max(shortage, lack) }
+fn Slot.speakers(self, line: Language) -> Int { @need.at(line) - @lacks[Int(line)] }
 
+// Adds to the number of available agents who speak those languages. The search spends much of its
+// time here, and is slower if the shortage is found in a loop of its own.
+fn Slot.count(edit self, speaks: Languages, change: Int) {
+  var shortage = 0
+  for at, group in groups {
+    if overlap(speaks, group) { @lacks[at] -= change }
+    shortage = max(shortage, @lacks[at])
+  }
+
+  @refresh(shortage)
+}
+
+// Works out `tight` and `last`. The shortage is the most that any group lacks, or 0.
+fn Slot.refresh(edit self, shortage: Int) {
   var tight = language.no_languages
   for at, group in groups {
     if @lacks[at] == shortage {
@@ -48,31 +63,21 @@ fn Slot.refresh(edit self) {
 }
 
 pub fn Tally.of(day: Plan) -> Tally {
-  var slots = List<Slot>()
-  for at, need in day.needs.by_quarter {
-    var slot = Slot { need, lacks: arrays.map(groups, group => language.total_need(need, group)) }
-    for each in day.agents {
-      if each.is_available(day.hours().start + at) { slot.count(each.speaks, 1) }
-    }
+  opens = day.hours().start
+  slots = List.filled_by(day.hours().length(), at => {
+    Slot.of(day.needs.by_quarter[at], assignment.speakers(day.agents, opens + at))
+  })
 
-    slot.guarded = language.those(line => need.at(line) > 0 and slot.speakers(line) > 0)
-    slot.refresh()
-    slots.push(slot)
-  }
-
-  Tally { opens: day.hours().start, slots }
+  Tally { opens, slots }
 }
 
 // Counts an agent who was away then as available.
-pub fn Tally.bring_back(edit self, speaks: Languages, time: Span) { @count(speaks, time, 1) }
+pub fn Tally.bring_back(edit self, speaks: Languages, time: Span) {
+  for edit slot in @slots[time.start - @opens..time.end - @opens] { slot.count(speaks, 1) }
+}
 
-pub fn Tally.send_away(edit self, speaks: Languages, time: Span) { @count(speaks, time, -1) }
-
-fn Tally.count(edit self, speaks: Languages, time: Span, change: Int) {
-  for edit slot in @slots[time.start - @opens..time.end - @opens] {
-    slot.count(speaks, change)
-    slot.refresh()
-  }
+pub fn Tally.send_away(edit self, speaks: Languages, time: Span) {
+  for edit slot in @slots[time.start - @opens..time.end - @opens] { slot.count(speaks, -1) }
 }
 
 // Returns what sending an available agent away would add to the day's shortage, or none if it would
