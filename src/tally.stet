@@ -2,7 +2,6 @@
 //
 // A quarter hour's shortage is the most that any group of lines lacks (cover.least_unmet). So one
 // more absence adds to it just if the agent speaks a language of a group that lacks that much.
-import arrays
 import ./assignment
 import ./clock { Quarter, Span }
 import ./language { Language, Languages, Need, groups, overlap }
@@ -25,13 +24,14 @@ data Slot {
 
 // `on_duty` has the lines that each agent can answer then.
 fn Slot.of(need: Need, on_duty: [Languages]) -> Slot {
-  lacks = arrays.map(groups, group => {
-    language.total_need(need, group) - on_duty.count(speaks => overlap(speaks, group))
-  })
+  var slot = Slot { need, lacks: [0; 7] }
+  for at, group in groups {
+    speakers = on_duty.count(speaks => overlap(speaks, group))
+    slot.lacks[at] = language.total_need(need, group) - speakers
+  }
 
-  var slot = Slot { need, lacks }
   slot.guarded = language.those(line => need.at(line) > 0 and slot.speakers(line) > 0)
-  slot.refresh(shortage: max(lacks.max() else 0, 0))
+  slot.refresh(shortage: max(slot.lacks.max() else 0, 0))
   slot
 }
 
