@@ -70,7 +70,7 @@ pub fn Desk.save(edit self, agents: [Agent]) {
   text = @roster_text(agents)
   if not @has_anything_new(text) { return }
 
-  // This is asked first, since a write that fails may leave the text there, but not on the disk.
+  // This is asked first, since a write that fails may leave the text in the file but not synced.
   was_there = @file_has(text)
   @write(text) catch io.Error(e) {
     if not was_there {
@@ -85,7 +85,7 @@ pub fn Desk.save(edit self, agents: [Agent]) {
 // With nothing new to save, the file isn't looked at, so it doesn't matter who has changed it.
 fn Desk.has_anything_new(self, text: Str) -> Bool { @ours != [text] }
 
-// If it has, the save succeeds even on a disk that takes no more, whoever wrote the text.
+// A file that has the text already counts as saved even if the write fails, as on a full disk.
 fn Desk.file_has(self, text: Str) -> Bool {
   (read(@paths.roster) == text) catch _ { false }
 }

@@ -41,8 +41,8 @@ fn carried_move(move: Move, from: [Agent], to: [Agent], finder: BreakFinder) -> 
   Move { id, start: move.start + to[id.lane].shift.start - from[move.id.lane].shift.start }
 }
 
-// An agent's times on the clock. Unlike the Agent, this doesn't depend on the needs' hours or on
-// the order of the rows.
+// An agent's times on the clock, which are only ever compared whole. Unlike the Agent, this doesn't
+// depend on the needs' hours or on the order of the rows.
 data Timetable { shift: ClockSpan, breaks: List<TimedBreak> }
 
 // `allowed` is the part of the shift that the break may be in.
